@@ -1,0 +1,90 @@
+// Exact fractions of any size. Nested splits multiply their denominators, which soon outgrow an
+// Int.
+import big { Nat }
+
+// A fraction that's 0 or more. It's kept in lowest terms, so `==` compares values.
+pub type Fraction { numerator: Nat, denominator: Nat } where not denominator.is_zero()
+
+pub fn Fraction.new(whole: Size) -> Fraction {
+  Fraction { numerator: Nat.from_u64(u64(whole)), denominator: Nat.from_u64(1) }
+}
+
+// Reads digits with an optional decimal point, such as "12" or "0.25".
+pub fn Fraction.parse(text: Str) -> Fraction? {
+  (whole, after_point) = text.cut('.')
+  if whole.is_empty() or after_point == "" { return none }
+  places = after_point else ""
+  reduced(try Nat.parse_decimal(whole + places), Nat.from_u64(10).pow(places.size))
+}
+
+fn divide(dividend: Nat, divisor: Nat) -> big.NatDivision {
+  dividend.div_rem(divisor) else panic("a divisor isn't zero")
+}
+
+fn reduced(numerator: Nat, denominator: Nat) -> Fraction {
+  common = numerator.gcd(denominator)
+  Fraction {
+    numerator: divide(numerator, common).quotient,
+    denominator: divide(denominator, common).quotient,
+  }
+}
+
+pub fn Fraction.is_zero(self) -> Bool { @numerator.is_zero() }
+
+pub fn Fraction.is_whole(self) -> Bool { @denominator == Nat.from_u64(1) }
+
+pub fn Fraction.is_below(self, other: Fraction) -> Bool {
+  @numerator.mul(other.denominator).compare(other.numerator.mul(@denominator)) < 0
+}
+
+pub fn Fraction.plus(self, other: Fraction) -> Fraction {
+  sum = @numerator.mul(other.denominator).add(other.numerator.mul(@denominator))
+  reduced(sum, @denominator.mul(other.denominator))
+}
+
+pub fn Fraction.minus(self, other: Fraction) -> Fraction {
+  difference = @numerator.mul(other.denominator).checked_sub(other.numerator.mul(@denominator))
+    else panic("a fraction isn't negative")
+  reduced(difference, @denominator.mul(other.denominator))
+}
+
+pub fn Fraction.times(self, other: Fraction) -> Fraction {
+  reduced(@numerator.mul(other.numerator), @denominator.mul(other.denominator))
+}
+
+pub fn Fraction.over(self, other: Fraction) -> Fraction {
+  require not other.is_zero()
+
+  @times(Fraction { numerator: other.denominator, denominator: other.numerator })
+}
+
+// Rounds down. This is for amounts of buckets, which are no larger than the table.
+pub fn Fraction.floor(self) -> Size {
+  whole = divide(@numerator, @denominator).quotient.to_u64() else panic("an amount fits a table")
+  Size(whole)
+}
+
+// Writes the number with at most `places` decimal places. If that isn't exact, it's rounded to the
+// nearest and marked, as in "~0.667".
+pub fn Fraction.decimal(self, places: Size) -> Text {
+  scaled = divide(@numerator.mul(Nat.from_u64(10).pow(places)), @denominator)
+  rounds_up = scaled.remainder.shl(1).compare(@denominator) >= 0
+  nearest = if rounds_up { scaled.quotient.add(Nat.from_u64(1)) } else { scaled.quotient }
+  digits = nearest.decimal().pad_start(places + 1, '0')
+  point = digits.size - places
+  text = "{digits[..point]}.{digits[point..]}"
+  if scaled.remainder.is_zero() { without_trailing_zeros(text) } else { "~{text.trim_suffix(".")}" }
+}
+
+fn without_trailing_zeros(number: Str) -> Text {
+  var text: Text = copy number
+  while text.ends_with("0") { text.truncate(text.size - 1) }
+  text.trim_suffix(".")
+}
+
+// Writes the exact value, as "3" or "1000/3".
+pub Fraction is Shown {
+  fn text(self) -> Text {
+    if @is_whole() { "{@numerator}" } else { "{@numerator}/{@denominator}" }
+  }
+}
