@@ -1,0 +1,163 @@
+// Gives each bucket an owner, and moves as few as the new counts allow.
+//
+// A cluster is its position in `counts`. A bucket's previous owner is none if there was no table,
+// or if that cluster has left the plan.
+
+// How many buckets `cluster` had.
+pub spec fn held(previous: [Size?], cluster: Int) -> Int {
+  previous.count(owner => owner is some(each) and each == cluster)
+}
+
+// How many buckets `cluster` has.
+pub spec fn owned(owners: [Size], cluster: Int) -> Int { owners.count(owner => owner == cluster) }
+
+// How many buckets have changed owner.
+pub spec fn moved(previous: [Size?], owners: [Size]) -> Int {
+  if previous.size == 0 or owners.size == 0 { return 0 }
+  (was, now) = (previous.size - 1, owners.size - 1)
+  moved(previous[..was], owners[..now]) + Int(previous[was] != owners[now])
+}
+
+// Says that `owners` is a table of this size, in which every cluster has exactly its count.
+pub spec fn has_counts(owners: [Size], size: Int, counts: [Size]) -> Bool {
+  owners.size == size
+    and (every owner in owners { owner < counts.size })
+    and (every cluster, count in counts { owned(owners, cluster) == count })
+}
+
+// Says that no table with these counts is closer to `previous` than `owners` is.
+pub spec fn moves_fewest(previous: [Size?], owners: [Size], counts: [Size]) -> Bool {
+  every rival: List<Size> {
+    if has_counts(rival, previous.size, counts) {
+      moved(previous, owners) <= moved(previous, rival)
+    }
+  }
+}
+
+pub fn assign(previous: [Size?], counts: [Size]) -> List<Size> {
+  require counts.sum() == previous.size
+  claim has_counts(result, previous.size, counts)
+  claim moves_fewest(previous, result, counts)
+
+  var wanted = copy counts
+  kept = keep_buckets(previous, edit wanted)
+  owners = fill_gaps(kept, wanted)
+  proof only_gaps_move(previous, kept, owners)
+  prove every rival: List<Size> {
+    if has_counts(rival, previous.size, counts) { wanted.sum() <= moved(previous, rival) }
+  } by {
+    if has_counts(rival, previous.size, counts) { gains_are_moves(previous, rival, wanted) }
+  }
+
+  owners
+}
+
+spec fn gaps(kept: [Size?]) -> Int { kept.count(owner => owner is none) }
+
+// Lets each cluster keep its lowest buckets, up to the number that it wants. Takes those off
+// `wanted`, and leaves a gap for every other bucket.
+fn keep_buckets(previous: [Size?], edit wanted: List<Size>) -> List<Size?> {
+  claim result.size == previous.size and wanted.size == old wanted.size
+  claim every bucket, owner in result {
+    if owner is some(cluster) { previous[bucket] == cluster and cluster < wanted.size }
+  }
+
+  claim every cluster, count in wanted {
+    count == max((old wanted)[cluster] - held(previous, cluster), 0)
+      and count + held(result, cluster) == (old wanted)[cluster]
+  }
+
+  claim wanted.sum() + previous.size - gaps(result) == (old wanted).sum()
+
+  spec counts = wanted
+  var kept = List<Size?>()
+  for bucket, owner in previous {
+    invariant kept.size == bucket and wanted.size == counts.size
+    invariant every done, keeper in kept {
+      if keeper is some(cluster) { previous[done] == cluster and cluster < wanted.size }
+    }
+
+    invariant every cluster, count in wanted {
+      count == max(counts[cluster] - held(previous[..bucket], cluster), 0)
+        and count + held(kept, cluster) == counts[cluster]
+    }
+
+    invariant wanted.sum() + bucket - gaps(kept) == counts.sum()
+
+    if owner is some(cluster) and wanted[cluster] > 0 {
+      wanted[cluster] -= 1
+      kept.push(cluster)
+    } else {
+      kept.push(none)
+    }
+  }
+
+  kept
+}
+
+// Hands out the gaps in order, to the clusters that still want buckets.
+fn fill_gaps(kept: [Size?], wanted: [Size]) -> List<Size> {
+  proved require wanted.sum() == gaps(kept)
+  claim result.size == kept.size
+  claim every bucket, owner in result {
+    if kept[bucket] is some(cluster) { owner == cluster } else { owner < wanted.size }
+  }
+
+  claim every cluster, count in wanted { owned(result, cluster) == held(kept, cluster) + count }
+
+  var owners = List<Size>(), left = copy wanted, next: Size = 0
+  for bucket, owner in kept {
+    invariant owners.size == bucket and left.size == wanted.size
+    invariant every done, taker in owners {
+      if kept[done] is some(cluster) { taker == cluster } else { taker < wanted.size }
+    }
+
+    invariant every cluster, count in left {
+      owned(owners, cluster) + count == held(kept[..bucket], cluster) + wanted[cluster]
+    }
+
+    invariant left.sum() + gaps(kept[..bucket]) == wanted.sum()
+
+    if owner is some(cluster) {
+      owners.push(cluster)
+    } else {
+      while left[next] == 0 { next += 1 }
+      left[next] -= 1
+      owners.push(next)
+    }
+  }
+
+  owners
+}
+
+proof fn only_gaps_move(previous: [Size?], kept: [Size?], owners: [Size]) {
+  require previous.size == kept.size == owners.size
+  require every bucket, owner in kept { owner is none or previous[bucket] == owners[bucket] }
+  claim moved(previous, owners) <= gaps(kept)
+
+  if kept.size > 0 {
+    last = kept.size - 1
+    only_gaps_move(previous[..last], kept[..last], owners[..last])
+  }
+}
+
+// Every bucket that a cluster gains has changed owner. `gains` says how many each gains at least.
+proof fn gains_are_moves(previous: [Size?], owners: [Size], gains: [Size]) {
+  decreases owners.size
+  require previous.size == owners.size
+  require every cluster, gain in gains {
+    gain == 0 or gain <= owned(owners, cluster) - held(previous, cluster)
+  }
+
+  claim gains.sum() <= moved(previous, owners)
+
+  if owners.size > 0 {
+    last = owners.size - 1
+    owner = owners[last]
+    if previous[last] != owner and owner < gains.size and gains[owner] > 0 {
+      gains_are_moves(previous[..last], owners[..last], gains.with_item_at(owner, gains[owner] - 1))
+    } else {
+      gains_are_moves(previous[..last], owners[..last], gains)
+    }
+  }
+}
