@@ -12,6 +12,7 @@ test "arithmetic agrees with whole numbers" (a: u16, b: Positive, c: u16, d: Pos
   expect x.times(y) == ratio(Int(a) * c, b * d)
   expect x.is_below(y) == (a * d < c * b)
   expect x.floor() == a / b
+  expect x.ceiling() == Int(a).ceil_div(b)
   expect x.is_whole() == (a % b == 0)
 }
 

@@ -1,0 +1,41 @@
+// Rounds exact shares to whole buckets, by the largest remainder method.
+import ./fraction { Fraction }
+
+// `shares` add up to `total`, and `held` says how many buckets each cluster has now.
+pub fn round_shares(shares: [Fraction], held: [Size], total: Size) -> List<Size> {
+  require held.size == shares.size
+
+  // No bucket is lost or made up, and a share only goes to a whole number next to it.
+  claim result.size == shares.size and result.sum() == total
+  claim every cluster, share in shares { share.floor() <= result[cluster] <= share.ceiling() }
+
+  floors = shares.map(share => share.floor())
+  ceilings = shares.map(share => share.ceiling())
+  var counts = copy floors, spare = total - floors.sum()
+  for cluster in by_priority(shares, held) {
+    invariant counts.size == shares.size
+    invariant every each, count in counts { floors[each] <= count <= ceilings[each] }
+
+    if spare > 0 and counts[cluster] < ceilings[cluster] {
+      counts[cluster] += 1
+      spare -= 1
+    }
+  }
+
+  if spare != 0 { panic("the shares add up to the total") }
+  counts
+}
+
+// Puts the largest remainder first. In a tie, a cluster that already has the extra bucket comes
+// first, so that reordering a plan's lines moves nobody. After that, the plan's order decides.
+fn by_priority(shares: [Fraction], held: [Size]) -> List<Int> {
+  remainders = shares.map(share => share.minus(Fraction(share.floor())))
+  has_extra = List.filled_by(shares.size, cluster => held[cluster] > shares[cluster].floor())
+  var clusters = List.filled_by(shares.size, cluster => Int(cluster))
+  clusters.sort_with((a, b) => {
+    if remainders[a] == remainders[b] { return has_extra[a] and not has_extra[b] }
+    remainders[b].is_below(remainders[a])
+  })
+
+  clusters
+}

@@ -1,0 +1,33 @@
+fn shares_of(total: Size, weights: [Size]) -> List<Fraction> {
+  weights.map(weight => Fraction(total * weight).over(Fraction(weights.sum())))
+}
+
+test "the largest remainders get the spare buckets, whoever holds them now" {
+  // The shares are 1.4, 2.7 and 5.9.
+  expect round_shares(shares_of(10, [14, 27, 59]), [10, 0, 0], 10) == [1, 3, 6]
+}
+
+test "a tie goes to the cluster that has the bucket, and then to the first" {
+  thirds = shares_of(10, [1, 1, 1])
+  expect round_shares(thirds, [3, 3, 4], 10) == [3, 3, 4]
+  expect round_shares(thirds, [3, 0, 3], 10) == [4, 3, 3]
+}
+
+test "a whole share is never rounded up" {
+  expect round_shares(shares_of(3, [0, 4, 1, 1]), [1, 0, 0, 0], 3) == [0, 2, 1, 0]
+}
+
+test "nobody who is rounded down has a larger remainder than somebody who is rounded up" (
+  total: u16,
+  clusters: List<(u8, u16)>,
+) {
+  weights = clusters.map(((weight, _)) => Size(weight))
+  whole = weights.sum()
+  if whole == 0 { return }
+  counts = round_shares(shares_of(total, weights), clusters.map(((_, held)) => Size(held)), total)
+
+  // These are in units of 1/whole of a bucket.
+  errors = List.filled_by(counts.size, at => counts[at] * whole - total * weights[at])
+  expect errors.sum() == 0 and errors.all(error => error.abs() < whole)
+  expect errors.all(a => errors.all(b => a - b <= whole))
+}
