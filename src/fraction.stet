@@ -42,6 +42,12 @@ pub fn Fraction.plus(self, other: Fraction) -> Fraction {
   reduced(sum, @denominator.mul(other.denominator))
 }
 
+pub fn sum(terms: [Fraction]) -> Fraction {
+  var total = Fraction(0)
+  for term in terms { total = total.plus(term) }
+  total
+}
+
 pub fn Fraction.minus(self, other: Fraction) -> Fraction {
   difference = @numerator.mul(other.denominator).checked_sub(other.numerator.mul(@denominator))
     else panic("a fraction isn't negative")

@@ -3,7 +3,23 @@ import ./fraction { Fraction }
 
 pub type BucketCount = Int where 1 <= it <= Size.max_items()
 
-pub data Plan { buckets: BucketCount, clusters: List<Cluster> }
+// The rules are a tree, in the order of their lines. So the first is the root, and each comes
+// before its branches. Rules and clusters refer to each other by their positions in these lists.
+pub data Plan { buckets: BucketCount, clusters: List<Cluster>, rules: List<Rule> }
+
+// `name` is the cluster's for a rule that sends to one, and otherwise an optional label.
+pub data Rule { line: Int, name: Text?, action: Action }
+
+pub type Action =
+  | send(cluster: Size)
+  | split(branches: List<Branch>)
+  | fallback(choices: List<Size>)
+
+pub data Branch { rule: Size, weight: Fraction, is_percent: Bool }
+
+pub fn total_weight(branches: [Branch]) -> Fraction {
+  fraction.sum(branches.map(branch => branch.weight))
+}
 
 pub data Cluster { name: Text, cap: Cap? = none, is_drained: Bool = false }
 

@@ -1,6 +1,6 @@
 // Reads a plan. README.md describes the language.
 import ./fraction { Fraction }
-import ./plan { BucketCount, Cap, Cluster, Plan }
+import ./plan { Action, Branch, BucketCount, Cap, Cluster, Plan, Rule }
 import ./source { Line, Mistake }
 
 const keywords: List<Text> = ["buckets", "cluster", "fallback", "sliver", "split"]
@@ -10,22 +10,37 @@ type Draft {
   buckets: BucketCount? = none,
   clusters: List<Cluster> = [],
   cluster_ids: Map<Text, Size> = Map(),
+  rules: List<Rule> = [],
+  nesting: List<Level> = [],  // The latest rule and those that it's inside, from the root down.
 }
+
+type Level { rule: Size, indent: Size }
 
 pub fn parse(text: Str) -> Plan {
   var draft = Draft {}
   source.each_line(text, line => draft.add(line))
   buckets = draft.buckets else fail whole_file("a plan needs a line such as 'buckets 1000'")
-  Plan { buckets, clusters: draft.clusters }
+  if draft.rules.is_empty() {
+    fail whole_file("a plan needs a rule that says where traffic goes")
+  }
+
+  for rule in draft.rules {
+    if problem_with(rule.action) is some(message) { fail Mistake { line: rule.line, message } }
+  }
+
+  Plan { buckets, clusters: draft.clusters, rules: draft.rules }
 }
 
 fn whole_file(message: Str) -> Mistake { Mistake { line: none, message } }
 
 fn Draft.add(edit self, line: Line) {
   match line.words[0] {
+    "buckets" | "cluster" if not @rules.is_empty() => {
+      fail line.mistake("'{line.words[0]}' lines come before the rules")
+    }
     "buckets" => @set_buckets(line)
     "cluster" => @add_cluster(line)
-    else => fail line.mistake("expected 'buckets' or 'cluster'")
+    else => @add_rule(line)
   }
 }
 
@@ -71,6 +86,94 @@ fn parse_cap(line: Line, words: [Str]) -> Cap? {
     ["cap", word, "bucket" | "buckets"] => :buckets(parse_count(line, word))
     else => fail line.mistake("expected options such as 'cap 30%', 'cap 300 buckets' or 'drained'")
   }
+}
+
+fn Draft.add_rule(edit self, line: Line) {
+  id = @rules.size
+  var target = line.words[..]
+  if @find_parent(line) is some(parent) {
+    match edit @rules[parent].action {
+      :send(_) => fail line.mistake("only a split or a fallback can have lines indented below it")
+      :fallback(choices) => choices.push(id)
+      :split(branches) => {
+        branches.push(parse_branch(line, id))
+        target = target[1..]
+      }
+    }
+  }
+
+  rule = @parse_target(line, target)
+  @rules.push(rule)
+  @nesting.push(Level { rule: id, indent: line.indent.size })
+}
+
+// Leaves the rules that this line isn't inside, and returns the one that it's a branch of.
+fn Draft.find_parent(edit self, line: Line) -> Size? {
+  if line.indent.has('\t') { fail line.mistake("indent with spaces, not tabs") }
+  if @rules.is_empty() { return none }
+
+  indent = line.indent.size
+  if indent <= @nesting[0].indent {
+    fail line.mistake("a plan has one top rule, so indent this line below a split or a fallback")
+  }
+
+  depth = @nesting.count(level => level.indent < indent)
+  if @nesting.get(depth) is some(sibling) and sibling.indent != indent {
+    fail line.mistake("this line doesn't line up with line {@rules[sibling.rule].line}")
+  }
+
+  @nesting.truncate(depth)
+  @nesting[depth - 1].rule
+}
+
+fn parse_branch(line: Line, rule: Size) -> Branch {
+  word = line.words[0]
+  if word.ends_with("%") {
+    return Branch { rule, weight: parse_percent(line, word), is_percent: true }
+  }
+
+  weight = Fraction.parse(word)
+    else fail line.mistake("a split's branch begins with a weight such as 3 or 25%, not '{word}'")
+  Branch { rule, weight, is_percent: false }
+}
+
+// split [LABEL] | fallback [LABEL] | CLUSTER
+fn Draft.parse_target(self, line: Line, words: [Str]) -> Rule {
+  action: Action = match words {
+    ["split"] | ["split", _] => :split([])
+    ["fallback"] | ["fallback", _] => :fallback([])
+    [name] => :send(@cluster_ids.get(name) else fail line.mistake("no cluster is named '{name}'"))
+    else => fail line.mistake("expected a cluster's name, 'split [LABEL]' or 'fallback [LABEL]'")
+  }
+
+  name = if action is :send(_) { words.first() } else { words.get(1) }
+  Rule { line: line.number, name: name.map(word => line.name(word)), action }
+}
+
+// Checks what can only be known once all of a rule's branches have been read.
+fn problem_with(action: Action) -> Text? {
+  match action {
+    :send(_) => none
+    :fallback([]) | :split([]) => "this rule has no branches indented below it"
+    :fallback(_) => none
+    :split(branches) => problem_with_weights(branches)
+  }
+}
+
+fn problem_with_weights(branches: [Branch]) -> Text? {
+  total = plan.total_weight(branches)
+  if branches.any(branch => branch.is_percent) {
+    if not branches.all(branch => branch.is_percent) {
+      return "this split mixes percentages with plain weights"
+    }
+
+    if total != Fraction(100) {
+      return "this split's percentages add up to {total.decimal(6)}%, not 100%"
+    }
+  }
+
+  if total.is_zero() { return "this split needs a branch with a weight above 0" }
+  none
 }
 
 fn parse_count(line: Line, word: Str) -> Size {

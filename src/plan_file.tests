@@ -5,7 +5,7 @@ fn mistake_in(text: Str) -> Text {
 }
 
 fn limit_of(options: Str) -> Size {
-  parsed = parse("buckets 64\ncluster a {options}\n")
+  parsed = parse("buckets 64\ncluster a {options}\na")
   parsed.clusters[0].limit(parsed.buckets)
 }
 
@@ -20,8 +20,8 @@ test "a cap is rounded down to whole buckets, and a drained cluster has no room"
 }
 
 test "comments, blank lines, CR LF and a byte-order mark are ignored" {
-  expect parse("\u{feff}# é\r\nbuckets 4 # four\r\n \r\ncluster\ta#drained\r\n")
-    == parse("buckets 4\ncluster a")
+  expect parse("\u{feff}# é\r\nbuckets 4 # four\r\n \r\ncluster\ta#drained\r\na\r\n")
+    == parse("\nbuckets 4\n\ncluster a\na")
 }
 
 test "mistakes in the number of buckets" {
@@ -44,4 +44,59 @@ test "mistakes in a cluster" {
   expect mistake_in("cluster a cap 1.5 buckets") == "1: '1.5' isn't a number of buckets"
   expect mistake_in("cluster a {each("cap 30", "draned", "cap 1% cap 2%", "drained drained")}")
     == "1: expected options such as 'cap 30%', 'cap 300 buckets' or 'drained'"
+}
+
+// The rules begin on line 4.
+const declarations = "buckets 10\ncluster a\ncluster b\n"
+
+test "indentation nests the rules" {
+  rules = """
+    split world
+      62.5% fallback
+          b
+          a
+      37.5% a
+    """
+  expect parse(declarations + rules).rules == [
+    Rule {
+      line: 4,
+      name: "world",
+      action: :split([
+        Branch { rule: 1, weight: Fraction(125).over(Fraction(2)), is_percent: true },
+        Branch { rule: 4, weight: Fraction(75).over(Fraction(2)), is_percent: true },
+      ]),
+    },
+    Rule { line: 5, name: none, action: :fallback([2, 3]) },
+    Rule { line: 6, name: "b", action: :send(1) },
+    Rule { line: 7, name: "a", action: :send(0) },
+    Rule { line: 8, name: "a", action: :send(0) },
+  ]
+}
+
+fn mistake_in_rules(rules: Str) -> Text { mistake_in(declarations + rules) }
+
+test "mistakes in the nesting" {
+  expect mistake_in_rules("") == "0: a plan needs a rule that says where traffic goes"
+  expect mistake_in_rules("a\nb")
+    == "5: a plan has one top rule, so indent this line below a split or a fallback"
+  expect mistake_in_rules("a\n b")
+    == "5: only a split or a fallback can have lines indented below it"
+  expect mistake_in_rules("fallback\n\ta") == "5: indent with spaces, not tabs"
+  expect mistake_in_rules("fallback\n    a\n  b") == "6: this line doesn't line up with line 5"
+  expect mistake_in_rules("fallback\n a\n {each("split", "fallback")}")
+    == "6: this rule has no branches indented below it"
+  expect mistake_in_rules("a\ncluster c") == "5: 'cluster' lines come before the rules"
+}
+
+test "mistakes in a branch" {
+  expect mistake_in_rules("fallback\n c") == "5: no cluster is named 'c'"
+  expect mistake_in_rules(each("fallback\n 50% a", "split\n 1", "split\n 1 a drained"))
+    == "5: expected a cluster's name, 'split [LABEL]' or 'fallback [LABEL]'"
+  expect mistake_in_rules("split\n a")
+    == "5: a split's branch begins with a weight such as 3 or 25%, not 'a'"
+  expect mistake_in_rules("split\n 50% a\n 50 b")
+    == "4: this split mixes percentages with plain weights"
+  expect mistake_in_rules("split\n 50% a\n 49.9% b")
+    == "4: this split's percentages add up to 99.9%, not 100%"
+  expect mistake_in_rules("split\n 0 a") == "4: this split needs a branch with a weight above 0"
 }
