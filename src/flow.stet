@@ -1,0 +1,96 @@
+// Works out each cluster's exact share, in buckets.
+//
+// Traffic is poured into the top rule. A split divides it among its open branches by their weights,
+// and a fallback passes it to its first open choice. A cluster closes when it's full, and a rule
+// closes when all its branches have. The rates only change when a cluster fills, so the pouring
+// jumps from one of those moments to the next. All branches fill at once, so when several share a
+// cluster, the order of their lines doesn't matter.
+import ./fraction { Fraction }
+import ./plan { Branch, Plan }
+
+pub data Flow { shares: List<Fraction> }
+
+// The top rule closed when only `placed` buckets had been poured.
+pub data DoesNotFit { placed: Fraction }
+
+pub fn pour(input: Plan) -> Flow {
+  limits = input.clusters.map(cluster => Fraction(cluster.limit(input.buckets)))
+  var room = copy limits, left = Fraction(input.buckets)
+  while not left.is_zero() {
+    is_open = open_rules(input, room.map(space => not space.is_zero()))
+    if not is_open[0] {
+      fail DoesNotFit { placed: Fraction(input.buckets).minus(left) }
+    }
+
+    rates = cluster_rates(input, rule_rates(input, is_open))
+    step = until_one_fills(room, rates, left)
+    for cluster, rate in rates { room[cluster] = room[cluster].minus(rate.times(step)) }
+    left = left.minus(step)
+  }
+
+  Flow { shares: List.filled_by(limits.size, cluster => limits[cluster].minus(room[cluster])) }
+}
+
+// Says for each rule whether it can take more traffic.
+fn open_rules(input: Plan, has_room: [Bool]) -> List<Bool> {
+  var is_open = List.filled(input.rules.size, false)
+  for id, rule in reverse input.rules {
+    is_open[id] = match rule.action {
+      :send(cluster) => has_room[cluster]
+      :fallback(choices) => choices.any(choice => is_open[choice])
+      :split(branches) => branches.any(branch => takes_spill(branch, is_open))
+    }
+  }
+
+  is_open
+}
+
+// A branch with no weight is switched off, even when all the others are full.
+fn takes_spill(branch: Branch, is_open: [Bool]) -> Bool {
+  is_open[branch.rule] and not branch.weight.is_zero()
+}
+
+// The part of the traffic being poured that passes through each rule. The top rule has to be open.
+fn rule_rates(input: Plan, is_open: [Bool]) -> List<Fraction> {
+  var rates = List.filled(input.rules.size, Fraction(0))
+  rates[0] = Fraction(1)
+  for id, rule in input.rules {
+    rate = rates[id]
+    if rate.is_zero() { continue }
+    match rule.action {
+      :send(_) => {}
+      :fallback(choices) => {
+        first = choices.first_where(choice => is_open[choice]) else panic("the rule is open")
+        rates[first] = rate
+      }
+      :split(branches) => divide(rate, branches, is_open, edit rates)
+    }
+  }
+
+  rates
+}
+
+fn divide(rate: Fraction, branches: [Branch], is_open: [Bool], edit rates: List<Fraction>) {
+  takers = branches.filter(branch => takes_spill(branch, is_open))
+  per_weight = rate.over(plan.total_weight(takers))
+  for branch in takers { rates[branch.rule] = per_weight.times(branch.weight) }
+}
+
+fn cluster_rates(input: Plan, by_rule: [Fraction]) -> List<Fraction> {
+  var rates = List.filled(input.clusters.size, Fraction(0))
+  for id, rule in input.rules {
+    if rule.action is :send(cluster) { rates[cluster] = rates[cluster].plus(by_rule[id]) }
+  }
+
+  rates
+}
+
+// How much can be poured at these rates, up to `left`.
+fn until_one_fills(room: [Fraction], rates: [Fraction], left: Fraction) -> Fraction {
+  var step = left
+  for cluster, rate in rates {
+    if room[cluster].is_below(rate.times(step)) { step = room[cluster].over(rate) }
+  }
+
+  step
+}

@@ -1,0 +1,54 @@
+import ./plan_file
+
+// Returns the shares of 100 buckets, for clusters a, b and c with these options.
+fn shares(rules: Str, a: Str = "", b: Str = "", c: Str = "") -> Text {
+  text = "buckets 100\ncluster a {a}\ncluster b {b}\ncluster c {c}\n{rules}"
+  flow = pour(plan_file.parse(text)) catch DoesNotFit(refusal) {
+    return "only {refusal.placed} fit"
+  }
+
+  flow.shares.map(share => "{share}").join(" ")
+}
+
+test "nested splits multiply exactly" {
+  expect shares("split\n 1 a\n 2 split\n  25% b\n  75% c") == "100/3 50/3 50"
+}
+
+test "a split shares out what one branch can't take, by weight" {
+  rules = "split\n 60% a\n 30% b\n 10% c"
+  expect shares(rules, a: "drained") == "0 75 25"
+  expect shares(rules, a: "cap 20%") == "20 60 20"
+  expect shares(rules, a: "cap 20%", b: "cap 40%") == "20 40 40"
+}
+
+test "a fallback fills its choices in order" {
+  rules = "fallback\n a\n b\n c"
+  expect shares(rules) == "100 0 0"
+  expect shares(rules, a: "cap 30%", b: "cap 50 buckets") == "30 50 20"
+  expect shares(rules, a: "drained") == "0 100 0"
+}
+
+test "spill stays in the innermost rule that has room" {
+  rules = "fallback\n split\n  1 a\n  1 b\n c"
+  expect shares(rules, a: "drained") == "0 100 0"
+  expect shares(rules, a: "drained", b: "cap 70%") == "0 70 30"
+}
+
+test "a cap covers all the routes to a cluster, whichever is written first" {
+  left = " 75% fallback\n  a\n  b\n"
+  right = " 25% fallback\n  a\n  c\n"
+  expect shares("split\n" + each(left + right, right + left), a: "cap 40%") == "40 45 15"
+}
+
+test "two sites can fall back on each other" {
+  rules = "split\n 1 fallback\n  a\n  b\n 1 fallback\n  b\n  a"
+  expect shares(rules, a: "cap 30%", b: "cap 70%") == "30 70 0"
+}
+
+test "a plan that's one bucket short doesn't fit, whatever room an unused cluster has" {
+  expect shares("split\n 1 a\n 1 b", a: "cap 30%", b: "cap 69%") == "only 99 fit"
+}
+
+test "a branch with no weight takes no spill" {
+  expect shares("split\n 1 a\n 0 b", a: "drained") == "only 0 fit"
+}
