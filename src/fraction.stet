@@ -70,7 +70,9 @@ pub fn Fraction.floor(self) -> Size {
   Size(whole)
 }
 
-pub fn Fraction.ceiling(self) -> Size { if @is_whole() { @floor() } else { @floor() + 1 } }
+pub fn Fraction.ceiling(self) -> Size {
+  if @is_whole() { @floor() } else { @floor() + 1 }
+}
 
 // Writes the number with at most `places` decimal places. If that isn't exact, it's rounded to the
 // nearest and marked, as in "~0.667".

@@ -7,6 +7,8 @@ pub type BucketCount = Int where 1 <= it <= Size.max_items()
 // before its branches. Rules and clusters refer to each other by their positions in these lists.
 pub data Plan { buckets: BucketCount, clusters: List<Cluster>, rules: List<Rule> }
 
+pub fn Plan.cluster_names(self) -> List<Text> { @clusters.map(cluster => cluster.name) }
+
 // `name` is the cluster's for a rule that sends to one, and otherwise an optional label.
 pub data Rule { line: Int, name: Text?, action: Action }
 

@@ -20,7 +20,8 @@ pub fn each_line<E>(text: Str, handle: fn(Line) fails E) {
   }
 }
 
-const name_bytes = ascii_set_where(c => c is 'a'..='z' | 'A'..='Z' | '0'..='9' | '-' | '_' | '.' | ':')
+const name_bytes =
+  ascii_set_where(c => c is 'a'..='z' | 'A'..='Z' | '0'..='9' | '-' | '_' | '.' | ':')
 
 // Returns `word` if it's a name. Names are ASCII, so that two that look alike are the same.
 pub fn Line.name(self, word: Str) -> Text {

@@ -1,0 +1,40 @@
+import ./plan_file
+
+// Tables are written here with a letter for each bucket.
+fn next_table(text: Str, previous: Str?) -> Text {
+  was = previous.map(letters => {
+    lines = List.filled_by(letters.size, bucket => "{bucket} {letters[bucket..bucket + 1]}\n")
+    bucket_table.parse(lines.join(""))
+  })
+
+  next = compile(plan_file.parse(text), was).next
+  next.owners.map(owner => next.names[owner]).join("")
+}
+
+fn thirds(b: Str = "") -> Text {
+  "buckets 7\ncluster a\ncluster b {b}\ncluster c\nsplit\n 1 a\n 1 b\n 1 c"
+}
+
+test "a first table" { expect next_table(thirds(), none) == "aaabbcc" }
+
+test "draining a cluster moves its buckets and no others" {
+  expect next_table(thirds(b: "drained"), "cbacbac") == "caacaac"
+}
+
+test "a cluster that has left the plan gives up its buckets" {
+  expect next_table(thirds(), "xbxcbac") == "abacbac"
+}
+
+test "reordering the plan moves nothing" {
+  reordered = "buckets 7\ncluster c\ncluster b\ncluster a\nsplit\n 1 b\n 1 c\n 1 a"
+  expect next_table(reordered, "aaabbcc") == "aaabbcc"
+}
+
+test "rounding doesn't lift a cluster over its cap" {
+  // A third of 7 is under 34%, but the 3 buckets that b holds are over it.
+  expect next_table(thirds(b: "cap 34%"), "aabbbcc") == "aabbacc"
+}
+
+test "a table of another size isn't reshuffled" {
+  expect next_table(thirds(), "abc") fails WrongSize { buckets: 3 }
+}
