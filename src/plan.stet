@@ -9,6 +9,11 @@ pub data Plan { buckets: BucketCount, clusters: List<Cluster>, rules: List<Rule>
 
 pub fn Plan.cluster_names(self) -> List<Text> { @clusters.map(cluster => cluster.name) }
 
+// Writes an amount of buckets as a percentage of the table.
+pub fn Plan.percent(self, amount: Fraction) -> Text {
+  "{amount.times(Fraction(100)).over(Fraction(@buckets)).decimal(3)}%"
+}
+
 // `name` is the cluster's for a rule that sends to one, and otherwise an optional label.
 pub data Rule { line: Int, name: Text?, action: Action }
 
