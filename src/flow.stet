@@ -2,9 +2,9 @@
 //
 // Traffic is poured into the top rule. A split divides it among its open branches by their weights,
 // and a fallback passes it to its first open choice. A cluster closes when it's full, and a rule
-// closes when all its branches have. The rates only change when a cluster fills, so the pouring
-// jumps from one of those moments to the next. All branches fill at once, so when several share a
-// cluster, the order of their lines doesn't matter.
+// closes when all its branches that take spill have. The rates only change when a cluster fills, so
+// the pouring jumps from one of those moments to the next. All branches fill at once, so when
+// several share a cluster, the order of their lines doesn't matter.
 import ./fraction { Fraction }
 import ./plan { Branch, Plan }
 
@@ -38,16 +38,11 @@ fn open_rules(input: Plan, has_room: [Bool]) -> List<Bool> {
     is_open[id] = match rule.action {
       :send(cluster) => has_room[cluster]
       :fallback(choices) => choices.any(choice => is_open[choice])
-      :split(branches) => branches.any(branch => takes_spill(branch, is_open))
+      :split(branches) => branches.any(branch => branch.takes_spill() and is_open[branch.rule])
     }
   }
 
   is_open
-}
-
-// A branch with no weight is switched off, even when all the others are full.
-fn takes_spill(branch: Branch, is_open: [Bool]) -> Bool {
-  is_open[branch.rule] and not branch.weight.is_zero()
 }
 
 // The part of the traffic being poured that passes through each rule. The top rule has to be open.
@@ -70,9 +65,18 @@ fn rule_rates(input: Plan, is_open: [Bool]) -> List<Fraction> {
   rates
 }
 
+// Slivers get their part as it's written, and the other open branches share the rest.
 fn divide(rate: Fraction, branches: [Branch], is_open: [Bool], edit rates: List<Fraction>) {
-  takers = branches.filter(branch => takes_spill(branch, is_open))
-  per_weight = rate.over(plan.total_weight(takers))
+  open = branches.filter(branch => is_open[branch.rule])
+  as_written = rate.over(plan.total_weight(branches))
+  var rest = copy rate
+  for sliver in open.filter(branch => branch.is_sliver) {
+    rates[sliver.rule] = as_written.times(sliver.weight)
+    rest = rest.minus(rates[sliver.rule])
+  }
+
+  takers = open.filter(branch => branch.takes_spill())
+  per_weight = rest.over(plan.total_weight(takers))
   for branch in takers { rates[branch.rule] = per_weight.times(branch.weight) }
 }
 

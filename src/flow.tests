@@ -52,3 +52,18 @@ test "a plan that's one bucket short doesn't fit, whatever room an unused cluste
 test "a branch with no weight takes no spill" {
   expect shares("split\n 1 a\n 0 b", a: "drained") == "only 0 fit"
 }
+
+test "a sliver doesn't grow when its neighbors are drained" {
+  rules = "split\n 49% a\n 49% b\n sliver 2% c"
+  expect shares(rules) == "49 49 2"
+  expect shares(rules, a: "drained") == "0 98 2"
+  expect shares(rules, a: "drained", b: "drained") == "only 0 fit"
+}
+
+test "a sliver that's full spills like any other branch" {
+  expect shares("split\n 3 a\n 1 b\n sliver 1 c", c: "cap 4%") == "72 24 4"
+}
+
+test "a sliver shrinks with its split" {
+  expect shares("fallback\n split\n  90% a\n  sliver 10% c\n b", a: "cap 45%") == "45 50 5"
+}

@@ -22,7 +22,12 @@ pub type Action =
   | split(branches: List<Branch>)
   | fallback(choices: List<Size>)
 
-pub data Branch { rule: Size, weight: Fraction, is_percent: Bool }
+// A sliver never gets more than its own part of its split's traffic.
+pub data Branch { rule: Size, weight: Fraction, is_percent: Bool, is_sliver: Bool = false }
+
+// Says whether this branch takes on what its neighbors can't. One with no weight is switched off,
+// even when all the others are full.
+pub fn Branch.takes_spill(self) -> Bool { not @is_sliver and not @weight.is_zero() }
 
 pub fn total_weight(branches: [Branch]) -> Fraction {
   fraction.sum(branches.map(branch => branch.weight))

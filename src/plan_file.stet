@@ -96,8 +96,9 @@ fn Draft.add_rule(edit self, line: Line) {
       :send(_) => fail line.mistake("only a split or a fallback can have lines indented below it")
       :fallback(choices) => choices.push(id)
       :split(branches) => {
-        branches.push(parse_branch(line, id))
-        target = target[1..]
+        branch = parse_branch(line, id)
+        target = target[if branch.is_sliver { 2 } else { 1 }..]
+        branches.push(branch)
       }
     }
   }
@@ -126,15 +127,18 @@ fn Draft.find_parent(edit self, line: Line) -> Size? {
   @nesting[depth - 1].rule
 }
 
+// [sliver] WEIGHT, at the start of a line
 fn parse_branch(line: Line, rule: Size) -> Branch {
-  word = line.words[0]
-  if word.ends_with("%") {
-    return Branch { rule, weight: parse_percent(line, word), is_percent: true }
-  }
+  is_sliver = line.words[0] == "sliver"
+  word = line.words.get(Int(is_sliver)) else fail line.mistake("a sliver needs a weight")
+  is_percent = word.ends_with("%")
+  weight = if is_percent { parse_percent(line, word) } else { parse_weight(line, word) }
+  Branch { rule, weight, is_percent, is_sliver }
+}
 
-  weight = Fraction.parse(word)
+fn parse_weight(line: Line, word: Str) -> Fraction {
+  Fraction.parse(word)
     else fail line.mistake("a split's branch begins with a weight such as 3 or 25%, not '{word}'")
-  Branch { rule, weight, is_percent: false }
 }
 
 // split [LABEL] | fallback [LABEL] | CLUSTER
@@ -172,7 +176,10 @@ fn problem_with_weights(branches: [Branch]) -> Text? {
     }
   }
 
-  if total.is_zero() { return "this split needs a branch with a weight above 0" }
+  if not branches.any(branch => branch.takes_spill()) {
+    return "this split needs a branch that has a weight above 0 and isn't a sliver"
+  }
+
   none
 }
 

@@ -98,5 +98,7 @@ test "mistakes in a branch" {
     == "4: this split mixes percentages with plain weights"
   expect mistake_in_rules("split\n 50% a\n 49.9% b")
     == "4: this split's percentages add up to 99.9%, not 100%"
-  expect mistake_in_rules("split\n 0 a") == "4: this split needs a branch with a weight above 0"
+  expect mistake_in_rules(each("split\n 0 a", "split\n 0 a\n sliver 1 b"))
+    == "4: this split needs a branch that has a weight above 0 and isn't a sliver"
+  expect mistake_in_rules("split\n sliver") == "5: a sliver needs a weight"
 }
