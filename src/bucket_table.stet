@@ -4,6 +4,12 @@ import ./source
 // Each bucket's owner is a position in `names`.
 pub data BucketTable { names: List<Text>, owners: List<Size> }
 
+pub fn BucketTable.counts_by_name(self) -> Map<Text, Int> {
+  var counts = Map<Text, Int>()
+  for owner in @owners { counts.increment(@names[owner]) }
+  counts
+}
+
 pub fn BucketTable.encode(self) -> Text {
   var text = ""
   for bucket, owner in @owners { text.add("{bucket} {@names[owner]}\n") }

@@ -64,12 +64,12 @@ fn build(input: Plan, file: cli.File, contents: [u8]?) -> Output {
       }
       compiler.WrongSize(was) => fail bad_file(file, source.Mistake {
         line: none,
-        message: "it has {was.buckets.with_noun("bucket", "buckets")}, but the plan has {input.buckets}. To change the size, start a new table",
+        message: "it has {plan.buckets_text(was.buckets)}, but the plan has {input.buckets}. To change the size, start a new table",
       })
     }
   }
 
-  Output { table_text: compiled.next.encode(), report: report.describe(input, compiled) }
+  Output { table_text: compiled.next.encode(), report: report.describe(input, previous, compiled) }
 }
 
 // Returns the report.

@@ -14,6 +14,10 @@ pub fn Plan.percent(self, amount: Fraction) -> Text {
   "{amount.times(Fraction(100)).over(Fraction(@buckets)).decimal(3)}%"
 }
 
+pub fn buckets_text(count: Int) -> Text {
+  if count == 1 { "1 bucket" } else { "{count} buckets" }
+}
+
 // `name` is the cluster's for a rule that sends to one, and otherwise an optional label.
 pub data Rule { line: Int, name: Text?, action: Action }
 
