@@ -8,27 +8,56 @@
 import ./fraction { Fraction }
 import ./plan { Branch, Plan }
 
-pub data Flow { shares: List<Fraction> }
+// `shares` has an item for each cluster, and `routes` for each rule.
+pub data Flow { shares: List<Fraction>, routes: List<Route> }
 
-// The top rule closed when only `placed` buckets had been poured.
-pub data DoesNotFit { placed: Fraction }
+// What became of one rule. A round lasts until the next cluster fills.
+pub data Route {
+  delivered: Fraction = Fraction(0),  // This is only counted for a rule that sends to a cluster.
+  rounds_open: Size = 0,
+  last_round_used: Size? = none,
+}
+
+// The top rule closed when the clusters only had these shares.
+pub data DoesNotFit { shares: List<Fraction> }
 
 pub fn pour(input: Plan) -> Flow {
   limits = input.clusters.map(cluster => Fraction(cluster.limit(input.buckets)))
   var room = copy limits, left = Fraction(input.buckets)
+  var routes = List.filled(input.rules.size, Route {}), round: Size = 0
   while not left.is_zero() {
     is_open = open_rules(input, room.map(space => not space.is_zero()))
-    if not is_open[0] {
-      fail DoesNotFit { placed: Fraction(input.buckets).minus(left) }
-    }
+    if not is_open[0] { fail DoesNotFit { shares: used(limits, room) } }
 
-    rates = cluster_rates(input, rule_rates(input, is_open))
+    by_rule = rule_rates(input, is_open)
+    rates = cluster_rates(input, by_rule)
     step = until_one_fills(room, rates, left)
     for cluster, rate in rates { room[cluster] = room[cluster].minus(rate.times(step)) }
+    for id, rule in input.rules {
+      edit route = routes[id]
+      if is_open[id] { route.rounds_open += 1 }
+      if by_rule[id].is_zero() { continue }
+      route.last_round_used = round
+      if rule.action is :send(_) {
+        route.delivered = route.delivered.plus(by_rule[id].times(step))
+      }
+    }
+
     left = left.minus(step)
+    round += 1
   }
 
-  Flow { shares: List.filled_by(limits.size, cluster => limits[cluster].minus(room[cluster])) }
+  Flow { shares: used(limits, room), routes }
+}
+
+fn used(limits: [Fraction], room: [Fraction]) -> List<Fraction> {
+  List.filled_by(limits.size, cluster => limits[cluster].minus(room[cluster]))
+}
+
+// How many buckets each rule would carry if no cluster were capped or drained.
+pub fn as_written(input: Plan) -> List<Fraction> {
+  rates = rule_rates(input, List.filled(input.rules.size, true))
+  rates.map(rate => rate.times(Fraction(input.buckets)))
 }
 
 // Says for each rule whether it can take more traffic.
@@ -68,10 +97,10 @@ fn rule_rates(input: Plan, is_open: [Bool]) -> List<Fraction> {
 // Slivers get their part as it's written, and the other open branches share the rest.
 fn divide(rate: Fraction, branches: [Branch], is_open: [Bool], edit rates: List<Fraction>) {
   open = branches.filter(branch => is_open[branch.rule])
-  as_written = rate.over(plan.total_weight(branches))
+  per_written_weight = rate.over(plan.total_weight(branches))
   var rest = copy rate
   for sliver in open.filter(branch => branch.is_sliver) {
-    rates[sliver.rule] = as_written.times(sliver.weight)
+    rates[sliver.rule] = per_written_weight.times(sliver.weight)
     rest = rest.minus(rates[sliver.rule])
   }
 

@@ -4,7 +4,7 @@ import ./plan_file
 fn shares(rules: Str, a: Str = "", b: Str = "", c: Str = "") -> Text {
   text = "buckets 100\ncluster a {a}\ncluster b {b}\ncluster c {c}\n{rules}"
   flow = pour(plan_file.parse(text)) catch DoesNotFit(refusal) {
-    return "only {refusal.placed} fit"
+    return "only {fraction.sum(refusal.shares)} fit"
   }
 
   flow.shares.map(share => "{share}").join(" ")

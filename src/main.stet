@@ -3,9 +3,9 @@
 // This is the only module that touches files or prints.
 import cli
 import io
-import system
 import ./bucket_table
 import ./compiler
+import ./explanation
 import ./flow
 import ./plan { Plan }
 import ./plan_file
@@ -60,7 +60,7 @@ fn build(input: Plan, file: cli.File, contents: [u8]?) -> Output {
     match e {
       flow.DoesNotFit(refusal) => fail Failure {
         problem: :refused,
-        message: "the plan doesn't fit: its rules can only place {input.percent(refusal.placed)}",
+        message: explanation.of_refusal(input, refusal),
       }
       compiler.WrongSize(was) => fail bad_file(file, source.Mistake {
         line: none,
@@ -89,23 +89,24 @@ fn run(options: Options) -> Text {
   }
 
   // Runs take turns here, so each one's moves are counted from the table that it replaces.
-  var explanation = ""
+  var account = ""
   io.update(file.path(), contents => {
     output = build(input, file, contents)
-    explanation = output.report
+    account = output.report
     output.table_text.into_bytes()
   })
 
-  explanation
+  account
 }
 
 fn complain(problem: Problem, message: Str) -> u8 {
-  io.report(problem.exit_code, "splits: {system.unquoted_line(message)}")
+  io.print_error("splits: {message}")
+  problem.exit_code
 }
 
 fn main() -> u8 {
   options = cli.read<Options>("splits") catch e { return cli.report(e) }
-  explanation = run(options) catch e {
+  account = run(options) catch e {
     return match e {
       Failure(failure) => complain(failure.problem, failure.message)
       io.Error(error) => complain(:bad_file, "{error.unquoted()}")
@@ -113,7 +114,7 @@ fn main() -> u8 {
   }
 
   ending = if options.is_dry_run { "Dry run: nothing was written." } else { "The table is saved." }
-  io.write_stdout("{explanation}\n{ending}\n") catch e {
+  io.write_stdout("{account}\n{ending}\n") catch e {
     return complain(:report_lost, "the report was lost: {e.unquoted()}. {ending}")
   }
 

@@ -50,8 +50,11 @@ test "a dry run gives the same report, and writes nothing" with scenarios {
 
 test "a plan that can't fit is refused, and the table stays as it was" with scenarios {
   with_tool(() => {
-    expect run_command("too-big {each("table", "table -n", "new")}")
-      == failure(1, "the plan doesn't fit: its rules can only place 75%")
+    expect run_command("too-big {each("table", "table -n", "new")}") == failure(1, """
+      the plan doesn't fit: its rules can only fill 3 of 4 buckets
+        a is full: its cap of 75% allows 3 buckets
+        b is drained
+      """)
     expect read_file("table") == old_table and read_file("new") is none
   })
 }

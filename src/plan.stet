@@ -55,3 +55,7 @@ pub fn Cluster.limit(self, total: BucketCount) -> Size {
   if @is_drained { return 0 }
   if @cap is some(cap) { cap.in_buckets(total) } else { total }
 }
+
+pub fn Cluster.is_full(self, share: Fraction, total: BucketCount) -> Bool {
+  @cap is some(cap) and share == Fraction(cap.in_buckets(total))
+}

@@ -2,6 +2,7 @@
 import unicode
 import ./bucket_table { BucketTable }
 import ./compiler { Compiled }
+import ./explanation
 import ./fraction { Fraction }
 import ./moves
 import ./plan { Cluster, Plan }
@@ -13,7 +14,8 @@ pub fn describe(input: Plan, previous: BucketTable?, compiled: Compiled) -> Text
     "There's no previous table, so every bucket is new.\n"
   }
 
-  [summary(input, previous, compiled), changes].join("\n")
+  reasons = explanation.of_shares(input, compiled)
+  [summary(input, previous, compiled), reasons, changes].join("\n")
 }
 
 // A row for each cluster of the plan, and then for each that's only in the previous table.
@@ -44,8 +46,7 @@ fn row(name: Str, share: Str, count: Int, before: Int, note: Str) -> List<Text> 
 
 fn status(input: Plan, cluster: Cluster, share: Fraction) -> Str {
   if cluster.is_drained { return "drained" }
-  if cluster.cap is some(cap) and share == Fraction(cap.in_buckets(input.buckets)) { return "full" }
-  ""
+  if cluster.is_full(share, input.buckets) { "full" } else { "" }
 }
 
 fn describe_moves(input: Plan, previous: BucketTable, next: BucketTable) -> Text {
