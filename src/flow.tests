@@ -1,3 +1,5 @@
+import random
+import ./model
 import ./plan_file
 
 // Returns the shares of 100 buckets, for clusters a, b and c with these options.
@@ -66,4 +68,46 @@ test "a sliver that's full spills like any other branch" {
 
 test "a sliver shrinks with its split" {
   expect shares("fallback\n split\n  90% a\n  sliver 10% c\n b", a: "cap 45%") == "45 50 5"
+}
+
+fn pour_sketch(sketch: model.Sketch) -> Flow? {
+  pour(plan_file.parse(sketch.source())) catch DoesNotFit(_) { return none }
+}
+
+fn as_float(share: Fraction) -> F64 {
+  share.decimal(9).trim_prefix("~").to_float() else panic("a decimal is a number")
+}
+
+test "shares match a model that sends traffic drop by drop" (seed: u64) {
+  var rng = random.new(seed)
+  for buckets in [1, 7, 100] {
+    sketch = model.random_sketch(edit rng, buckets)
+    (poured, expected) = (pour_sketch(sketch), sketch.shares())
+    expect (poured is none) == (expected is none)
+    (some(flow), some(amounts)) = (poured, expected) else continue
+    for at, share in flow.shares { expect (as_float(share) - amounts[at]).abs() < 1e-6 }
+    expect fraction.sum(flow.shares) == Fraction(buckets)
+  }
+}
+
+test "the routes to a cluster add up to its share" (seed: u64) {
+  var rng = random.new(seed)
+  sketch = model.random_sketch(edit rng, 60)
+  flow = pour_sketch(sketch) else return
+  var totals = List.filled(sketch.sites.size, Fraction(0))
+  for id, rule in plan_file.parse(sketch.source()).rules {
+    if rule.action is :send(at) { totals[at] = totals[at].plus(flow.routes[id].delivered) }
+  }
+
+  expect totals == flow.shares
+}
+
+test "without slivers, a plan is only refused if its clusters lack the room" (seed: u64) {
+  var rng = random.new(seed), capacity = 0
+  sketch = model.random_sketch(edit rng, 12, plain: true)
+  for at, site in sketch.sites {
+    if sketch.top.mentions(at) { capacity += site.limit }
+  }
+
+  expect (pour_sketch(sketch) is none) == (capacity < 12)
 }

@@ -1,4 +1,6 @@
 // These tests run the real main on a simulated machine.
+import random
+import ./model
 import server/scenarios {
   CommandResult, check_all_or_nothing, check_concurrent, read_file, run_command, start_command,
   write_file,
@@ -108,4 +110,54 @@ test "two commands at once act as if one ran after the other" (
 
 test "whatever fails, the table is the old one or the new one" with scenarios {
   with_tool(() => check_all_or_nothing(each("even table", "even new")))
+}
+
+// Returns the owners in the table's file, without the help of the program's parser.
+fn saved_owners(path: Str) -> List<Text> {
+  text = read_file(path) else return []
+  var owners = List<Text>()
+  for bucket, line in text.lines() {
+    owners.push(line.strip_prefix("{bucket} ") else panic("the buckets are in order"))
+  }
+
+  owners
+}
+
+fn expect_follows_plan(sketch: model.Sketch, shares: [F64], before: [Text], after: [Text]) {
+  expect after.size == sketch.buckets and after.all(owner => model.names.has(owner))
+
+  var gained = 0
+  for at, name in model.names {
+    count = after.count(owner => owner == name)
+    expect count <= sketch.sites[at].limit
+    expect (F64(count) - shares[at]).abs() < 1.0 - 1e-6
+    gained += max(count - before.count(owner => owner == name), 0)
+  }
+
+  var changed = 0
+  for bucket, owner in after { changed += Int(before.get(bucket) != owner) }
+  expect changed == gained
+}
+
+test "a series of random plans keeps every rule in the saved table" (seed: u64) with scenarios {
+  var rng = random.new(seed)
+  buckets = 1 + rng.below(40)
+  with_tool(() => {
+    for _ in 0..4 {
+      sketch = model.random_sketch(edit rng, buckets)
+      write_file("plan", sketch.source())
+      before = saved_owners("live")
+      exit_code = run_command("plan live").exit_code
+      after = saved_owners("live")
+      shares = sketch.shares() else {
+        expect exit_code == 1 and after == before
+        continue
+      }
+
+      expect exit_code == 0
+      expect_follows_plan(sketch, shares, before, after)
+      expect run_command("plan live").stdout.contains("No bucket changes owner.")
+      expect saved_owners("live") == after
+    }
+  })
 }

@@ -1,3 +1,6 @@
+import ./compiler
+import ./report
+
 // Returns the mistake in a plan, after its line number.
 fn mistake_in(text: Str) -> Text {
   _ = parse(text) catch e { return "{e.line else 0}: {e.message}" }
@@ -101,4 +104,27 @@ test "mistakes in a branch" {
   expect mistake_in_rules(each("split\n 0 a", "split\n 0 a\n sliver 1 b"))
     == "4: this split needs a branch that has a weight above 0 and isn't a sliver"
   expect mistake_in_rules("split\n sliver") == "5: a sliver needs a weight"
+}
+
+const every_feature = """
+  buckets 20
+  cluster a cap 12.5%
+  cluster b cap 9 buckets drained
+  cluster c # spare
+  split top
+   99% fallback
+    a
+    split
+     1 b
+     2 c
+   sliver 1% c
+  """
+
+test "a damaged plan is compiled or rejected, and never panics" {
+  at = each(0..every_feature.size)
+  patch = each("", " ", "\n", "0", "%", "#", "a")
+  cut = each(at + 1, every_feature.size)
+  input = parse(every_feature[..at] + patch + every_feature[cut..]) catch Mistake(_) { return }
+  compiled = compiler.compile(input, none) catch _ { return }
+  expect report.describe(input, none, compiled).starts_with("cluster")
 }

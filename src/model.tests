@@ -1,0 +1,124 @@
+// A slow model of README.md's rules, for tests to compare with. It calls nothing of the program's.
+import random
+
+pub const names: List<Text> = ["a", "b", "c", "d", "e"]
+
+pub type Node = site(Int) | split(List<Part>) | fallback(List<Node>)
+pub data Part { weight: Int, is_sliver: Bool, node: Node }
+
+// `limit` is the most buckets that `options` allow.
+pub data Site { options: Text, limit: Int }
+pub data Sketch { buckets: Int, sites: List<Site>, top: Node }
+
+// Makes a plan with few clusters, so that its rules often share one. If it's `plain`, it has no
+// slivers and no weights of 0.
+pub fn random_sketch(edit rng: random.Rng, buckets: Int, plain: Bool = false) -> Sketch {
+  var sites = List<Site>()
+  for _ in names { sites.push(random_site(edit rng, buckets)) }
+  Sketch { buckets, sites, top: random_node(edit rng, 3, plain) }
+}
+
+fn random_site(edit rng: random.Rng, buckets: Int) -> Site {
+  percent = rng.below(70)
+  count = rng.below(buckets + 1)
+  match rng.below(6) {
+    0 => Site { options: "drained", limit: 0 }
+    1 => Site { options: "", limit: buckets }
+    2 => Site { options: "cap {count} buckets", limit: count }
+    else => Site { options: "cap {percent}%", limit: buckets * percent / 100 }
+  }
+}
+
+fn random_node(edit rng: random.Rng, depth: Int, plain: Bool) -> Node {
+  if rng.below(depth * 2 + 1) == 0 { return :site(rng.below(names.size)) }
+  var parts = List<Part>()
+  for at in 0..1 + rng.below(3) {
+    is_ordinary = plain or at == 0
+    weight = rng.below(7) + Int(is_ordinary)
+    is_sliver = not is_ordinary and rng.below(3) == 0
+    parts.push(Part { weight, is_sliver, node: random_node(edit rng, depth - 1, plain) })
+  }
+
+  rng.shuffle(edit parts)
+  if rng.below(3) == 0 { :fallback(parts.map(part => part.node)) } else { :split(parts) }
+}
+
+pub fn Sketch.source(self) -> Text {
+  var text = "buckets {@buckets}\n"
+  for at, site in @sites { text.add("cluster {names[at]} {site.options}\n") }
+  text + @top.source(0)
+}
+
+fn Node.source(self, depth: Int) -> Text {
+  indent = "  ".repeat(depth + 1)
+  match self {
+    :site(at) => "{names[at]}\n"
+    :fallback(nodes) => "fallback\n" + nodes.map(node => indent + node.source(depth + 1)).join("")
+    :split(parts) => {
+      var text = "split\n"
+      for part in parts {
+        marker = if part.is_sliver { "sliver " } else { "" }
+        text.add("{indent}{marker}{part.weight} {part.node.source(depth + 1)}")
+      }
+
+      text
+    }
+  }
+}
+
+pub fn Node.mentions(self, site: Int) -> Bool {
+  match self {
+    :site(at) => at == site
+    :fallback(nodes) => nodes.any(node => node.mentions(site))
+    :split(parts) => parts.any(part => part.node.mentions(site))
+  }
+}
+
+const tiny = 1e-10
+
+// Sends the traffic in drops, and halves a drop that would overfill a cluster. Returns none if the
+// plan doesn't fit.
+pub fn Sketch.shares(self) -> List<F64>? {
+  var room = @sites.map(site => F64(site.limit)), left = F64(@buckets), drop = 1.0
+  while left > 1e-8 {
+    if not @top.is_open(room) { return none }
+    drop = min(drop, left)
+    var after = copy room
+    @top.send(drop, room, edit after)
+    if after.any(space => space < 0.0) {
+      drop /= 2.0
+    } else {
+      room = after
+      left -= drop
+      drop *= 2.0
+    }
+  }
+
+  List.filled_by(room.size, at => F64(@sites[at].limit) - room[at])
+}
+
+fn Node.is_open(self, room: [F64]) -> Bool {
+  match self {
+    :site(at) => room[at] > tiny
+    :fallback(nodes) => nodes.any(node => node.is_open(room))
+    :split(parts) =>
+      parts.any(part => part.weight > 0 and not part.is_sliver and part.node.is_open(room))
+  }
+}
+
+fn Node.send(self, drop: F64, room: [F64], edit after: List<F64>) {
+  match self {
+    :site(at) => after[at] -= drop
+    :fallback(nodes) => nodes.filter(node => node.is_open(room))[0].send(drop, room, edit after)
+    :split(parts) => {
+      whole = F64(parts.sum(part => part.weight))
+      open = parts.filter(part => part.weight > 0 and part.node.is_open(room))
+      spilled = whole - F64(open.sum(part => part.weight))
+      takers = F64(open.sum(part => if part.is_sliver { 0 } else { part.weight }))
+      for part in open {
+        extra = if part.is_sliver { 0.0 } else { spilled * F64(part.weight) / takers }
+        part.node.send(drop * (F64(part.weight) + extra) / whole, room, edit after)
+      }
+    }
+  }
+}
