@@ -105,7 +105,7 @@ fn describe_route(
     at = link.parent
   }
 
-  delivered = routes[id].delivered
+  delivered = routes[id].delivered.reading(Fraction(input.buckets))
   var text = "  Line {input.rules[id].line} sends it {input.percent(delivered)}"
   if delivered != planned {
     text.add(" ({input.percent(planned)} without caps and drains)")

@@ -6,6 +6,7 @@
 // the pouring jumps from one of those moments to the next. All branches fill at once, so when
 // several share a cluster, the order of their lines doesn't matter.
 import ./fraction { Fraction }
+import ./meter { Meter }
 import ./plan { Branch, Plan }
 
 // `shares` has an item for each cluster, and `routes` for each rule.
@@ -13,7 +14,7 @@ pub data Flow { shares: List<Fraction>, routes: List<Route> }
 
 // What became of one rule. A round lasts until the next cluster fills.
 pub data Route {
-  delivered: Fraction = Fraction(0),  // This is only counted for a rule that sends to a cluster.
+  delivered: Meter = Meter(),  // This only runs for a rule that sends to a cluster.
   rounds_open: Size = 0,
   last_round_used: Size? = none,
 }
@@ -21,37 +22,55 @@ pub data Route {
 // The top rule closed when the clusters only had these shares.
 pub data DoesNotFit { shares: List<Fraction> }
 
-pub fn pour(input: Plan) -> Flow {
-  limits = input.clusters.map(cluster => Fraction(cluster.limit(input.buckets)))
-  var room = copy limits, left = Fraction(input.buckets)
-  var routes = List.filled(input.rules.size, Route {}), round: Size = 0
-  while not left.is_zero() {
-    is_open = open_rules(input, room.map(space => not space.is_zero()))
-    if not is_open[0] { fail DoesNotFit { shares: used(limits, room) } }
+// A cluster that's being filled. `full_at` is how much will have been poured when it's full.
+data Tank { limit: Fraction, meter: Meter = Meter(), full_at: Fraction? = none, has_room: Bool }
 
-    by_rule = rule_rates(input, is_open)
-    rates = cluster_rates(input, by_rule)
-    step = until_one_fills(room, rates, left)
-    for cluster, rate in rates { room[cluster] = room[cluster].minus(rate.times(step)) }
+pub fn pour(input: Plan) -> Flow {
+  total = Fraction(input.buckets)
+  var tanks = input.clusters.map(cluster => empty_tank(cluster.limit(input.buckets)))
+  var routes = List.filled(input.rules.size, Route {}), poured = Fraction(0), round: Size = 0
+  while poured != total {
+    is_open = open_rules(input, tanks.map(tank => tank.has_room))
+    if not is_open[0] { fail DoesNotFit { shares: levels(tanks, poured) } }
+
+    rates = rule_rates(input, is_open)
     for id, rule in input.rules {
       edit route = routes[id]
       if is_open[id] { route.rounds_open += 1 }
-      if by_rule[id].is_zero() { continue }
-      route.last_round_used = round
-      if rule.action is :send(_) {
-        route.delivered = route.delivered.plus(by_rule[id].times(step))
-      }
+      if not rates[id].is_zero() { route.last_round_used = round }
+      if rule.action is :send(_) { _ = route.delivered.set_rate(rates[id], poured) }
     }
 
-    left = left.minus(step)
+    for cluster, rate in cluster_rates(input, rates) {
+      edit tank = tanks[cluster]
+      if tank.meter.set_rate(rate, poured) { tank.full_at = tank.meter.reaches(tank.limit) }
+    }
+
+    poured = end_of_round(tanks, total)
+    for edit tank in tanks {
+      if tank.full_at == poured { tank.has_room = false }
+    }
+
     round += 1
   }
 
-  Flow { shares: used(limits, room), routes }
+  Flow { shares: levels(tanks, total), routes }
 }
 
-fn used(limits: [Fraction], room: [Fraction]) -> List<Fraction> {
-  List.filled_by(limits.size, cluster => limits[cluster].minus(room[cluster]))
+fn empty_tank(limit: Size) -> Tank { Tank { limit: Fraction(limit), has_room: limit > 0 } }
+
+fn levels(tanks: [Tank], poured: Fraction) -> List<Fraction> {
+  tanks.map(tank => tank.meter.reading(poured))
+}
+
+// How much has been poured when the next cluster fills, or when all the traffic is placed.
+fn end_of_round(tanks: [Tank], total: Fraction) -> Fraction {
+  var end = copy total
+  for tank in tanks {
+    if tank.full_at is some(moment) and moment.is_below(end) { end = moment }
+  }
+
+  end
 }
 
 // How many buckets each rule would carry if no cluster were capped or drained.
@@ -116,14 +135,4 @@ fn cluster_rates(input: Plan, by_rule: [Fraction]) -> List<Fraction> {
   }
 
   rates
-}
-
-// How much can be poured at these rates, up to `left`.
-fn until_one_fills(room: [Fraction], rates: [Fraction], left: Fraction) -> Fraction {
-  var step = left
-  for cluster, rate in rates {
-    if room[cluster].is_below(rate.times(step)) { step = room[cluster].over(rate) }
-  }
-
-  step
 }

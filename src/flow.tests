@@ -96,7 +96,8 @@ test "the routes to a cluster add up to its share" (seed: u64) {
   flow = pour_sketch(sketch) else return
   var totals = List.filled(sketch.sites.size, Fraction(0))
   for id, rule in plan_file.parse(sketch.source()).rules {
-    if rule.action is :send(at) { totals[at] = totals[at].plus(flow.routes[id].delivered) }
+    :send(at) = rule.action else continue
+    totals[at] = totals[at].plus(flow.routes[id].delivered.reading(Fraction(60)))
   }
 
   expect totals == flow.shares

@@ -38,8 +38,9 @@ pub fn Fraction.is_below(self, other: Fraction) -> Bool {
 }
 
 pub fn Fraction.plus(self, other: Fraction) -> Fraction {
-  sum = @numerator.mul(other.denominator).add(other.numerator.mul(@denominator))
-  reduced(sum, @denominator.mul(other.denominator))
+  if @is_zero() { return other }
+  added = @numerator.mul(other.denominator).add(other.numerator.mul(@denominator))
+  reduced(added, @denominator.mul(other.denominator))
 }
 
 pub fn sum(terms: [Fraction]) -> Fraction {
