@@ -46,6 +46,11 @@ fn read_plan(file: cli.File) -> Plan {
   plan_file.parse(decode(file, contents)) catch source.Mistake(e) { fail bad_file(file, e) }
 }
 
+fn wrong_size(found: Size, planned: Size) -> source.Mistake {
+  sizes = "it has {plan.buckets_text(found)}, but the plan has {planned}"
+  source.Mistake { line: none, message: "{sizes}. To change the size, start a new table" }
+}
+
 data Output { table_text: Text, report: Text }
 
 // `contents` is what the table's file holds, or none if it doesn't exist.
@@ -62,10 +67,7 @@ fn build(input: Plan, file: cli.File, contents: [u8]?) -> Output {
         problem: :refused,
         message: explanation.of_refusal(input, refusal),
       }
-      compiler.WrongSize(was) => fail bad_file(file, source.Mistake {
-        line: none,
-        message: "it has {plan.buckets_text(was.buckets)}, but the plan has {input.buckets}. To change the size, start a new table",
-      })
+      compiler.WrongSize(was) => fail bad_file(file, wrong_size(was.buckets, input.buckets))
     }
   }
 
