@@ -5,6 +5,7 @@ SPEC.md is a short brief. These are the answers that the program gives, and the 
 
 - **Where does a full or drained branch's traffic go?** To the other branches of its split, by their weights. It only goes on to a fallback's next choice when the whole split can take no more. So draining one of five sites needs no other edit.
 - **May a trial cluster grow when its neighbors fail?** Not if its branch is marked `sliver`, or it has a cap. An unmarked 1% branch is an ordinary one, and may end up with everything.
+- **Does a sliver keep its size when the rest of its split is full?** No. It's a part of what the split really carries, so it shrinks with the split, and gets nothing if the others are all drained. A plan can therefore be refused while a sliver's cluster has room.
 - **May rounding be bent to move fewer buckets?** Only in a tie. The counts follow the plan, and the moves follow the counts.
 - **May the number of buckets change?** No. A balancer would then hash nearly every visitor to another bucket, so a plan whose size differs from the previous table's is an error.
 
@@ -16,3 +17,13 @@ SPEC.md is a short brief. These are the answers that the program gives, and the 
 5. Only as many buckets change owner as the new counts require.
 6. Each cluster gets the exact share that my rules give it, rounded up or down to a whole bucket.
 7. My table is never half written, and a dry run never touches it.
+
+## Other rules
+- A cluster with too many buckets keeps its lowest ones. Freed buckets are handed out in rising order, to clusters in the order that they're declared.
+- Only the previous table is remembered, so a cluster that's drained and restored may get other buckets than it had.
+- Clusters are matched by name, with case. Renaming one moves all its buckets.
+- A share of less than a bucket may be rounded to none, and a sliver may be rounded up by less than a bucket. Only a cap is never passed.
+- A file that isn't a table of the plan's size, even an empty one, is never overwritten.
+- Comments and blank lines in a table are ignored, and aren't kept.
+- A cluster that no rule names is allowed, and gets nothing. A rule that names an undeclared cluster is an error.
+- `buckets`, `cluster`, `fallback`, `sliver` and `split` can't name a cluster.

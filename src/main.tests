@@ -37,6 +37,24 @@ test "a first table is created, and an old one is replaced" with scenarios {
   })
 }
 
+const world_plan: [u8] = embed "../examples/world.plan"
+
+test "README.md's example" with scenarios {
+  with_tool(() => {
+    write_file("world.plan", world_plan)
+    write_file("drained.plan", world_plan.replace("cap 45%", "drained"))
+    expect run_command("world.plan world.table").exit_code == 0
+    expect run_command("drained.plan world.table").stdout.ends_with("""
+      Changing owner: 400 buckets (40%)
+        us-east -> us-west: 100 buckets (0-99)
+        us-east -> overflow: 300 buckets (100-399)
+
+      The table is saved.
+
+      """)
+  })
+}
+
 test "a dry run gives the same report, and writes nothing" with scenarios {
   with_tool(() => {
     name = each("table", "new")
