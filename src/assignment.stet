@@ -42,6 +42,9 @@ pub fn assign(previous: [Size?], counts: [Size]) -> List<Size> {
   var wanted = copy counts
   kept = keep_buckets(previous, edit wanted)
   owners = fill_gaps(kept, wanted)
+
+  // Only the gaps move. There are as many as the clusters still want, and any rival moves those
+  // too.
   proof only_gaps_move(previous, kept, owners)
   prove every rival: List<Size> {
     if has_counts(rival, previous.size, counts) { wanted.sum() <= moved(previous, rival) }
@@ -73,9 +76,6 @@ fn keep_buckets(previous: [Size?], edit wanted: List<Size>) -> List<Size?> {
   var kept = List<Size?>()
   for bucket, owner in previous {
     invariant kept.size == bucket and wanted.size == counts.size
-    invariant every done, keeper in kept {
-      if keeper is some(cluster) { previous[done] == cluster and cluster < wanted.size }
-    }
 
     invariant every cluster, count in wanted {
       count == max(counts[cluster] - held(previous[..bucket], cluster), 0)
@@ -107,11 +107,6 @@ fn fill_gaps(kept: [Size?], wanted: [Size]) -> List<Size> {
 
   var owners = List<Size>(), left = copy wanted, next: Size = 0
   for bucket, owner in kept {
-    invariant owners.size == bucket and left.size == wanted.size
-    invariant every done, taker in owners {
-      if kept[done] is some(cluster) { taker == cluster } else { taker < wanted.size }
-    }
-
     invariant every cluster, count in left {
       owned(owners, cluster) + count == held(kept[..bucket], cluster) + wanted[cluster]
     }

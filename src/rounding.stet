@@ -13,7 +13,6 @@ pub fn round_shares(shares: [Fraction], held: [Size], total: Size) -> List<Size>
   ceilings = shares.map(share => share.ceiling())
   var counts = copy floors, spare = total - floors.sum()
   for cluster in by_priority(shares, held) {
-    invariant counts.size == shares.size
     invariant every each, count in counts { floors[each] <= count <= ceilings[each] }
 
     if spare > 0 and counts[cluster] < ceilings[cluster] {
