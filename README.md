@@ -89,7 +89,7 @@ Each exact share is rounded down, and the spare buckets go to the largest remain
 
 It's also proved that rounding only moves a share to its floor or its ceiling, and that a dry run writes no file.
 
-**Checked on every run,** before anything is written, with a proof that no table gets past the checks:
+**Checked on every run,** before anything is written, with a proof that no table can skip the checks:
 - A drained cluster gets no bucket, and no cluster exceeds its cap. Turning a cap into a number of buckets is only tested.
 - The counts add up to the size of the table.
 
