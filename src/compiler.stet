@@ -43,8 +43,8 @@ pub fn compile(input: Plan, previous: BucketTable?) -> Compiled {
     fail WrongSize { buckets: was.owners.size }
   }
 
-  before = previous_owners(input, previous)
   poured = flow.pour(input)
+  before = previous_owners(input, previous)
   counts = rounding.round_shares(poured.shares, count_held(input, before), input.buckets)
   if not is_within_limits(input, counts) { panic("pouring stops at each cluster's limit") }
 

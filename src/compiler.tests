@@ -38,3 +38,8 @@ test "rounding doesn't lift a cluster over its cap" {
 test "a table of another size isn't reshuffled" {
   expect next_table(thirds(), "abc") fails WrongSize { buckets: 3 }
 }
+
+test "a plan is refused before its table is allocated" {
+  text = "buckets 1000000000000\ncluster a cap 75%\na"
+  expect next_table(text, none) fails flow.DoesNotFit { .. }
+}
