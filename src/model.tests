@@ -4,7 +4,9 @@ import random
 pub const names: List<Text> = ["a", "b", "c", "d", "e"]
 
 pub type Node = site(Int) | split(List<Part>) | fallback(List<Node>)
-pub data Part { weight: Int, is_sliver: Bool, node: Node }
+
+// `weight` is in hundredths. If it's a percentage, so are the other weights of its split.
+pub data Part { weight: Int, is_percent: Bool = false, is_sliver: Bool, node: Node }
 
 // `limit` is the most buckets that `options` allow.
 pub data Site { options: Text, limit: Int }
@@ -19,14 +21,32 @@ pub fn random_sketch(edit rng: random.Rng, buckets: Int, plain: Bool = false) ->
 }
 
 fn random_site(edit rng: random.Rng, buckets: Int) -> Site {
-  percent = rng.below(70)
-  count = rng.below(buckets + 1)
-  match rng.below(6) {
-    0 => Site { options: "drained", limit: 0 }
-    1 => Site { options: "", limit: buckets }
-    2 => Site { options: "cap {count} buckets", limit: count }
-    else => Site { options: "cap {percent}%", limit: buckets * percent / 100 }
+  capped = random_cap(edit rng, buckets)
+  match rng.below(12) {
+    0 => Site { options: "drained {capped.options}", limit: 0 }
+    1 => Site { options: "{capped.options} drained", limit: 0 }
+    else => capped
   }
+}
+
+fn random_cap(edit rng: random.Rng, buckets: Int) -> Site {
+  count = rng.below(buckets + 1)
+  percent = random_hundredths(edit rng, if rng.below(8) == 0 { 100 } else { 70 })
+  match rng.below(5) {
+    0 => Site { options: "", limit: buckets }
+    1 => Site { options: "cap {count} buckets", limit: count }
+    else => Site { options: "cap {as_decimal(percent)}%", limit: buckets * percent / 10_000 }
+  }
+}
+
+// Returns a number from 0 to `most`, in hundredths. It's often whole, so that there are ties.
+fn random_hundredths(edit rng: random.Rng, most: Int) -> Int {
+  if rng.below(3) == 0 { rng.between(0, most * 100) } else { rng.between(0, most) * 100 }
+}
+
+fn as_decimal(hundredths: Int) -> Text {
+  (whole, rest) = (hundredths / 100, hundredths % 100)
+  if rest == 0 { "{whole}" } else { "{whole}.{rest.zero_pad(2).trim_suffix("0")}" }
 }
 
 fn random_node(edit rng: random.Rng, depth: Int, plain: Bool) -> Node {
@@ -34,13 +54,25 @@ fn random_node(edit rng: random.Rng, depth: Int, plain: Bool) -> Node {
   var parts = List<Part>()
   for at in 0..1 + rng.below(3) {
     is_ordinary = plain or at == 0
-    weight = rng.below(7) + Int(is_ordinary)
+    weight = random_hundredths(edit rng, 6) + 100 * Int(is_ordinary)
     is_sliver = not is_ordinary and rng.below(3) == 0
     parts.push(Part { weight, is_sliver, node: random_node(edit rng, depth - 1, plain) })
   }
 
+  if rng.below(2) == 0 { make_percentages(edit parts) }
   rng.shuffle(edit parts)
   if rng.below(3) == 0 { :fallback(parts.map(part => part.node)) } else { :split(parts) }
+}
+
+// Scales the weights so that they add up to 100%. The first gets what's lost by rounding.
+fn make_percentages(edit parts: List<Part>) {
+  whole = parts.sum(part => part.weight)
+  for edit part in parts {
+    part.weight = part.weight * 10_000 / whole
+    part.is_percent = true
+  }
+
+  parts[0].weight += 10_000 - parts.sum(part => part.weight)
 }
 
 pub fn Sketch.source(self) -> Text {
@@ -58,7 +90,8 @@ fn Node.source(self, depth: Int) -> Text {
       var text = "split\n"
       for part in parts {
         marker = if part.is_sliver { "sliver " } else { "" }
-        text.add("{indent}{marker}{part.weight} {part.node.source(depth + 1)}")
+        unit = if part.is_percent { "%" } else { "" }
+        text.add("{indent}{marker}{as_decimal(part.weight)}{unit} {part.node.source(depth + 1)}")
       }
 
       text
@@ -121,4 +154,23 @@ fn Node.send(self, drop: F64, room: [F64], edit after: List<F64>) {
       }
     }
   }
+}
+
+test "the random plans use every part of the language, and many of them fit and many don't" {
+  var rng = random.new(1), text = "", fitting = 0
+  for _ in 0..100 {
+    sketch = random_sketch(edit rng, 20)
+    text.add(sketch.source())
+    fitting += Int(sketch.shares() is not none)
+  }
+
+  expect 30 <= fitting <= 70
+  for feature in ["% split", "% fallback", "sliver", " 0 ", " 0% ", "% drained", "drained cap"] {
+    expect text.contains(feature)
+  }
+
+  with_decimals = text.lines().filter(line => line.has('.'))
+  expect with_decimals.any(line => line.contains("cap"))
+  expect with_decimals.any(line => line.contains("% "))
+  expect with_decimals.any(line => not line.has('%'))
 }
