@@ -85,7 +85,10 @@ test "shares match a model that sends traffic drop by drop" (seed: u64) {
     (poured, expected) = (pour_sketch(sketch), sketch.shares())
     expect (poured is none) == (expected is none)
     (some(flow), some(amounts)) = (poured, expected) else continue
-    for at, share in flow.shares { expect (as_float(share) - amounts[at]).abs() < 1e-6 }
+    for id, at in sketch.declared {
+      expect (as_float(flow.shares[id]) - amounts[at]).abs() < 1e-6
+    }
+
     expect fraction.sum(flow.shares) == Fraction(buckets)
   }
 }
@@ -94,7 +97,7 @@ test "the routes to a cluster add up to its share" (seed: u64) {
   var rng = random.new(seed)
   sketch = model.random_sketch(edit rng, 60)
   flow = pour_sketch(sketch) else return
-  var totals = List.filled(sketch.sites.size, Fraction(0))
+  var totals = List.filled(sketch.declared.size, Fraction(0))
   for id, rule in plan_file.parse(sketch.source()).rules {
     :send(at) = rule.action else continue
     totals[at] = totals[at].plus(flow.routes[id].delivered.reading(Fraction(60)))

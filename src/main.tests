@@ -142,7 +142,8 @@ fn saved_owners(path: Str) -> List<Text> {
 }
 
 fn expect_follows_plan(sketch: model.Sketch, shares: [F64], before: [Text], after: [Text]) {
-  expect after.size == sketch.buckets and after.all(owner => model.names.has(owner))
+  expect after.size == sketch.buckets
+  expect after.all(owner => sketch.declared.any(at => model.names[at] == owner))
 
   var gained = 0
   for at, name in model.names {
@@ -157,25 +158,46 @@ fn expect_follows_plan(sketch: model.Sketch, shares: [F64], before: [Text], afte
   expect changed == gained
 }
 
+// Runs the plan on the table called "live", and compares what's saved with the model.
+fn expect_run_follows(sketch: model.Sketch) {
+  write_file("plan", sketch.source())
+  (text, before) = (read_file("live"), saved_owners("live"))
+  exit_code = run_command("plan live").exit_code
+  shares = sketch.shares() else {
+    expect exit_code == 1 and read_file("live") == text
+    return
+  }
+
+  after = saved_owners("live")
+  expect exit_code == 0
+  expect_follows_plan(sketch, shares, before, after)
+  expect run_command("plan live").stdout.contains("No bucket changes owner.")
+  expect saved_owners("live") == after
+}
+
 test "a series of random plans keeps every rule in the saved table" (seed: u64) with scenarios {
   var rng = random.new(seed)
   buckets = 1 + rng.below(40)
   with_tool(() => {
-    for _ in 0..4 {
-      sketch = model.random_sketch(edit rng, buckets)
-      write_file("plan", sketch.source())
-      before = saved_owners("live")
-      exit_code = run_command("plan live").exit_code
-      after = saved_owners("live")
-      shares = sketch.shares() else {
-        expect exit_code == 1 and after == before
-        continue
-      }
+    for _ in 0..4 { expect_run_follows(model.random_sketch(edit rng, buckets)) }
+  })
+}
 
-      expect exit_code == 0
-      expect_follows_plan(sketch, shares, before, after)
-      expect run_command("plan live").stdout.contains("No bucket changes owner.")
-      expect saved_owners("live") == after
+type Edits = List<model.Edit> where it.size <= 6
+
+test "every rule holds as clusters join, leave and change places" (seed: u64, edits: Edits)
+    with scenarios {
+  var rng = random.new(seed)
+  buckets = 1 + rng.below(40)
+  var sketch = model.random_sketch(edit rng, buckets)
+  while sketch.shares() is none { sketch.apply(:rewrite, edit rng) }
+  with_tool(() => {
+    expect_run_follows(sketch)
+    for change in edits {
+      before = read_file("live")
+      sketch.apply(change, edit rng)
+      expect_run_follows(sketch)
+      if change is :reorder { expect read_file("live") == before }
     }
   })
 }

@@ -1,7 +1,8 @@
 // A slow model of README.md's rules, for tests to compare with. It calls nothing of the program's.
 import random
 
-pub const names: List<Text> = ["a", "b", "c", "d", "e"]
+// Some of these are alike, so that a loose match of names would be noticed.
+pub const names: List<Text> = ["a", "A", "ab", "b", "1", "01", "c.d:80"]
 
 pub type Node = site(Int) | split(List<Part>) | fallback(List<Node>)
 
@@ -10,14 +11,65 @@ pub data Part { weight: Int, is_percent: Bool = false, is_sliver: Bool, node: No
 
 // `limit` is the most buckets that `options` allow.
 pub data Site { options: Text, limit: Int }
-pub data Sketch { buckets: Int, sites: List<Site>, top: Node }
+
+// `sites` has an item for each of `names`, but the plan only has the `declared` ones, in that
+// order.
+pub data Sketch { buckets: Int, sites: List<Site>, declared: List<Int>, top: Node }
 
 // Makes a plan with few clusters, so that its rules often share one. If it's `plain`, it has no
 // slivers and no weights of 0.
 pub fn random_sketch(edit rng: random.Rng, buckets: Int, plain: Bool = false) -> Sketch {
   var sites = List<Site>()
   for _ in names { sites.push(random_site(edit rng, buckets)) }
-  Sketch { buckets, sites, top: random_node(edit rng, 3, plain) }
+  declared = rng.sample(List.filled_by(names.size, at => Int(at)), 5)
+  Sketch { buckets, sites, declared, top: random_node(edit rng, declared, 3, plain) }
+}
+
+// What an engineer may do to a plan between two runs.
+pub type Edit = rewrite | reorder | change_options | add_cluster | remove_cluster
+
+pub fn Sketch.apply(edit self, change: Edit, edit rng: random.Rng) {
+  place = rng.below(@declared.size)
+  match change {
+    :rewrite => self = random_sketch(edit rng, @buckets)
+    :reorder => {
+      rng.shuffle(edit @declared)
+      @top.shuffle_splits(edit rng)
+    }
+    :change_options => @sites[@declared[place]] = random_site(edit rng, @buckets)
+    :add_cluster => for at, _ in names {
+      if @declared.has(at) { continue }
+      @declared.insert(place, at)
+      @top = :split([
+        Part { weight: 300, is_sliver: false, node: @top },
+        Part { weight: 100, is_sliver: false, node: :site(at) },
+      ])
+      return
+    }
+    :remove_cluster => if @declared.size > 1 {
+      gone = @declared.remove(place)
+      @top.redirect(gone, @declared[0])
+    }
+  }
+}
+
+fn Node.shuffle_splits(edit self, edit rng: random.Rng) {
+  match edit self {
+    :site(_) => {}
+    :fallback(nodes) => for edit node in nodes { node.shuffle_splits(edit rng) }
+    :split(parts) => {
+      rng.shuffle(edit parts)
+      for edit part in parts { part.node.shuffle_splits(edit rng) }
+    }
+  }
+}
+
+fn Node.redirect(edit self, from: Int, to: Int) {
+  match edit self {
+    :site(at) => if at == from { at = to }
+    :fallback(nodes) => for edit node in nodes { node.redirect(from, to) }
+    :split(parts) => for edit part in parts { part.node.redirect(from, to) }
+  }
 }
 
 fn random_site(edit rng: random.Rng, buckets: Int) -> Site {
@@ -49,14 +101,14 @@ fn as_decimal(hundredths: Int) -> Text {
   if rest == 0 { "{whole}" } else { "{whole}.{rest.zero_pad(2).trim_suffix("0")}" }
 }
 
-fn random_node(edit rng: random.Rng, depth: Int, plain: Bool) -> Node {
-  if rng.below(depth * 2 + 1) == 0 { return :site(rng.below(names.size)) }
+fn random_node(edit rng: random.Rng, sites: [Int], depth: Int, plain: Bool) -> Node {
+  if rng.below(depth * 2 + 1) == 0 { return :site(sites[rng.below(sites.size)]) }
   var parts = List<Part>()
   for at in 0..1 + rng.below(3) {
     is_ordinary = plain or at == 0
     weight = random_hundredths(edit rng, 6) + 100 * Int(is_ordinary)
     is_sliver = not is_ordinary and rng.below(3) == 0
-    parts.push(Part { weight, is_sliver, node: random_node(edit rng, depth - 1, plain) })
+    parts.push(Part { weight, is_sliver, node: random_node(edit rng, sites, depth - 1, plain) })
   }
 
   if rng.below(2) == 0 { make_percentages(edit parts) }
@@ -77,7 +129,7 @@ fn make_percentages(edit parts: List<Part>) {
 
 pub fn Sketch.source(self) -> Text {
   var text = "buckets {@buckets}\n"
-  for at, site in @sites { text.add("cluster {names[at]} {site.options}\n") }
+  for at in @declared { text.add("cluster {names[at]} {@sites[at].options}\n") }
   text + @top.source(0)
 }
 
