@@ -5,12 +5,38 @@ import big { Nat }
 // A fraction that's 0 or more. It's kept in lowest terms, so `==` compares values.
 pub type Fraction { numerator: Nat, denominator: Nat } where not denominator.is_zero()
 
+// Claims are about these two whole numbers, so that they don't rest on the arithmetic below.
+pub spec fn Fraction.top(self) -> Int {
+  claim result >= 0
+
+  @numerator.value()
+}
+
+pub spec fn Fraction.bottom(self) -> Int {
+  claim result > 0
+
+  @denominator.value()
+}
+
+// Says that this is exactly `top` divided by `bottom`.
+pub spec fn Fraction.is_ratio(self, top: Int, bottom: Int) -> Bool {
+  bottom > 0 and @top() * bottom == top * @bottom()
+}
+
 pub fn Fraction.new(whole: Size) -> Fraction {
+  claim result.top() == whole and result.bottom() == 1
+
   Fraction { numerator: Nat.from_u64(u64(whole)), denominator: Nat.from_u64(1) }
 }
 
 // Reads digits with an optional decimal point, such as "12" or "0.25".
 pub fn Fraction.parse(text: Str) -> Fraction? {
+  claim if result is some(number) {
+    (whole, after_point) = text.bytes.cut('.')
+    places = after_point else []
+    number.is_ratio(value_of_digits(whole + places, 10), big.power(10, places.size))
+  }
+
   (whole, after_point) = text.cut('.')
   if whole.is_empty() or after_point == "" { return none }
   places = after_point else ""
@@ -22,22 +48,36 @@ fn divide(dividend: Nat, divisor: Nat) -> big.NatDivision {
 }
 
 fn reduced(numerator: Nat, denominator: Nat) -> Fraction {
+  claim result.is_ratio(numerator.value(), denominator.value())
+
   common = numerator.gcd(denominator)
-  Fraction {
-    numerator: divide(numerator, common).quotient,
-    denominator: divide(denominator, common).quotient,
-  }
+  (top, bottom) = (divide(numerator, common), divide(denominator, common))
+
+  // The library's gcd isn't proved, so this is what shows that the value is kept.
+  if not (top.remainder.is_zero() and bottom.remainder.is_zero()) { panic("a gcd divides both") }
+  Fraction { numerator: top.quotient, denominator: bottom.quotient }
 }
 
-pub fn Fraction.is_zero(self) -> Bool { @numerator.is_zero() }
+pub fn Fraction.is_zero(self) -> Bool {
+  claim result == (@top() == 0)
+
+  @numerator.is_zero()
+}
 
 pub fn Fraction.is_whole(self) -> Bool { @denominator == Nat.from_u64(1) }
 
 pub fn Fraction.is_below(self, other: Fraction) -> Bool {
+  claim result == (@top() * other.bottom() < other.top() * @bottom())
+
   @numerator.mul(other.denominator).compare(other.numerator.mul(@denominator)) < 0
 }
 
 pub fn Fraction.plus(self, other: Fraction) -> Fraction {
+  claim result.is_ratio(
+    @top() * other.bottom() + other.top() * @bottom(),
+    @bottom() * other.bottom(),
+  )
+
   if @is_zero() { return other }
   added = @numerator.mul(other.denominator).add(other.numerator.mul(@denominator))
   reduced(added, @denominator.mul(other.denominator))
@@ -50,29 +90,42 @@ pub fn sum(terms: [Fraction]) -> Fraction {
 }
 
 pub fn Fraction.minus(self, other: Fraction) -> Fraction {
+  claim result.is_ratio(
+    @top() * other.bottom() - other.top() * @bottom(),
+    @bottom() * other.bottom(),
+  )
+
   difference = @numerator.mul(other.denominator).checked_sub(other.numerator.mul(@denominator))
     else panic("a fraction isn't negative")
   reduced(difference, @denominator.mul(other.denominator))
 }
 
 pub fn Fraction.times(self, other: Fraction) -> Fraction {
+  claim result.is_ratio(@top() * other.top(), @bottom() * other.bottom())
+
   reduced(@numerator.mul(other.numerator), @denominator.mul(other.denominator))
 }
 
 pub fn Fraction.over(self, other: Fraction) -> Fraction {
   require not other.is_zero()
+  claim result.is_ratio(@top() * other.bottom(), @bottom() * other.top())
 
   @times(Fraction { numerator: other.denominator, denominator: other.numerator })
 }
 
 // Rounds down. This is for amounts of buckets, which are no larger than the table.
 pub fn Fraction.floor(self) -> Size {
+  claim result * @bottom() <= @top() < (result + 1) * @bottom()
+
   whole = divide(@numerator, @denominator).quotient.to_u64() else panic("an amount fits a table")
   Size(whole)
 }
 
 pub fn Fraction.ceiling(self) -> Size {
-  if @is_whole() { @floor() } else { @floor() + 1 }
+  claim (result - 1) * @bottom() < @top() <= result * @bottom()
+
+  floor = @floor()
+  if Fraction(floor).is_below(self) { floor + 1 } else { floor }
 }
 
 // Writes the number with at most `places` decimal places. If that isn't exact, it's rounded to the
