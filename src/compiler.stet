@@ -25,12 +25,10 @@ pub fn compile(input: Plan, previous: BucketTable?) -> Compiled {
     every owner in result.next.owners { not input.clusters[owner].is_drained }
   }
 
-  // No cluster exceeds its cap.
+  // No cluster exceeds its cap, not even by rounding.
   claim if succeeds {
     every id, cluster in input.clusters {
-      if cluster.cap is some(cap) {
-        owned(result.next.owners, id) <= cap.in_buckets(input.buckets)
-      }
+      if cluster.cap is some(cap) { cap.allows(owned(result.next.owners, id), input.buckets) }
     }
   }
 

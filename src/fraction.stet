@@ -23,6 +23,15 @@ pub spec fn Fraction.is_ratio(self, top: Int, bottom: Int) -> Bool {
   bottom > 0 and @top() * bottom == top * @bottom()
 }
 
+// A fraction compares with `a` / `b` as any ratio that it equals does.
+pub proof fn Fraction.compares_as(self, top: Int, bottom: Int, a: Int, b: Int) {
+  require @is_ratio(top, bottom)
+  claim (a * @bottom() <= @top() * b) == (a * bottom <= top * b)
+  claim (a * @bottom() >= @top() * b) == (a * bottom >= top * b)
+
+  prove (a * @bottom() - @top() * b) * bottom == (a * bottom - top * b) * @bottom()
+}
+
 pub fn Fraction.new(whole: Size) -> Fraction {
   claim result.top() == whole and result.bottom() == 1
 

@@ -41,17 +41,46 @@ pub data Cluster { name: Text, cap: Cap? = none, is_drained: Bool = false }
 
 pub type Cap = percent(Fraction) | buckets(Size)
 
+// Says that `count` buckets, in a table of `total`, are within this cap. Nothing is rounded.
+pub spec fn Cap.allows(self, count: Int, total: Int) -> Bool {
+  match self {
+    :percent(percent) => 100 * count * percent.bottom() <= percent.top() * total
+    :buckets(most) => count <= most
+  }
+}
+
 // The most buckets that this cap allows in a table of `total`. A part of a bucket doesn't count,
 // so a share that's within this is still within it when it's rounded up.
 pub fn Cap.in_buckets(self, total: BucketCount) -> Size {
+  claim every count: Size { @allows(count, total) == (count <= result) }
+
   match self {
-    :percent(percent) => percent.times(Fraction(total)).over(Fraction(100)).floor()
+    :percent(percent) => {
+      hundredths = percent.times(Fraction(total))
+      exact = hundredths.over(Fraction(100))
+      most = exact.floor()
+      prove every count: Size { @allows(count, total) == (count <= most) } by {
+        hundredths.compares_as(percent.top() * total, percent.bottom(), 100 * count, 1)
+        exact.compares_as(hundredths.top(), hundredths.bottom() * 100, count, 1)
+        prove (count <= most) == (count * exact.bottom() <= exact.top())
+      }
+
+      most
+    }
     :buckets(count) => count
   }
 }
 
+// Says that this cluster may have `count` buckets in a table of `total`.
+pub spec fn Cluster.may_have(self, count: Int, total: Int) -> Bool {
+  if @is_drained { return count <= 0 }
+  if @cap is some(cap) { cap.allows(count, total) } else { count <= total }
+}
+
 // The most buckets that this cluster may have in a table of `total`.
 pub fn Cluster.limit(self, total: BucketCount) -> Size {
+  claim every count: Size { @may_have(count, total) == (count <= result) }
+
   if @is_drained { return 0 }
   if @cap is some(cap) { cap.in_buckets(total) } else { total }
 }
