@@ -1,11 +1,34 @@
 // What a traffic engineer asks for: a number of buckets, some clusters, and the rules between them.
 import ./fraction { Fraction }
+import ./source
 
 pub type BucketCount = Int where 1 <= it <= Size.max_items()
 
 // The rules are a tree, in the order of their lines. So the first is the root, and each comes
 // before its branches. Rules and clusters refer to each other by their positions in these lists.
-pub data Plan { buckets: BucketCount, clusters: List<Cluster>, rules: List<Rule> }
+pub type Plan {
+  pub readonly buckets: BucketCount,
+  pub readonly clusters: List<Cluster>,
+  pub readonly rules: List<Rule>,
+}
+  claim has_good_names(@clusters)
+
+// A table knows a cluster only by its name, so that has to be its own, and safe to write on a line.
+pub spec fn has_good_names(clusters: [Cluster]) -> Bool {
+  (every cluster in clusters { source.is_name(cluster.name) }) and every id, cluster in clusters {
+    every earlier in 0..id { clusters[earlier].name != cluster.name }
+  }
+}
+
+pub fn Plan.new(
+  buckets: BucketCount,
+  take clusters: List<Cluster>,
+  take rules: List<Rule>,
+) -> Plan {
+  proved require has_good_names(clusters)
+
+  Plan { buckets, clusters, rules }
+}
 
 pub fn Plan.cluster_names(self) -> List<Text> { @clusters.map(cluster => cluster.name) }
 

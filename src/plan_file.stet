@@ -13,6 +13,8 @@ type Draft {
   rules: List<Rule> = [],
   nesting: List<Level> = [],  // The latest rule and those that it's inside, from the root down.
 }
+  claim plan.has_good_names(@clusters)
+  claim every cluster in @clusters { @cluster_ids.has(cluster.name) }
 
 type Level { rule: Size, indent: Size }
 
@@ -28,7 +30,7 @@ pub fn parse(text: Str) -> Plan {
     if problem_with(rule.action) is some(message) { fail Mistake { line: rule.line, message } }
   }
 
-  Plan { buckets, clusters: draft.clusters, rules: draft.rules }
+  Plan(buckets, draft.clusters, draft.rules)
 }
 
 fn whole_file(message: Str) -> Mistake { Mistake { line: none, message } }

@@ -23,9 +23,16 @@ pub fn each_line<E>(text: Str, handle: fn(Line) fails E) {
 const name_bytes =
   ascii_set_where(c => c is 'a'..='z' | 'A'..='Z' | '0'..='9' | '-' | '_' | '.' | ':')
 
+pub spec fn is_name(word: [u8]) -> Bool {
+  word.size > 0 and every c in word { name_bytes.has(c) }
+}
+
 // Returns `word` if it's a name. Names are ASCII, so that two that look alike are the same.
 pub fn Line.name(self, word: Str) -> Text {
-  if word.skip(0, name_bytes) < word.size {
+  claim succeeds == is_name(word)
+  claim if succeeds { result == word }
+
+  if word.is_empty() or word.skip(0, name_bytes) < word.size {
     fail @mistake("'{word}' isn't a name: use ASCII letters, digits and - _ . :")
   }
 
