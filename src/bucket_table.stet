@@ -3,6 +3,15 @@ import ./source
 
 // Each bucket's owner is a position in `names`.
 pub data BucketTable { names: List<Text>, owners: List<Size> }
+  where every owner in owners { owner < names.size }
+
+// The name of each bucket's owner.
+pub spec fn BucketTable.by_bucket(self) -> List<List<u8>> {
+  claim result.size == @owners.size
+  claim every bucket, owner in @owners { result[bucket] == @names[owner] }
+
+  @owners.map(owner => @names[owner].bytes)
+}
 
 pub fn BucketTable.counts_by_name(self) -> Map<Text, Int> {
   var counts = Map<Text, Int>()

@@ -1,8 +1,11 @@
 // Turns a plan and the previous table into the next table.
-import ./assignment { has_counts, moves_fewest, owned }
+part proofs/compiler
+
+import ./assignment { has_counts, owned }
 import ./bucket_table { BucketTable }
 import ./flow { Flow }
-import ./plan { Plan }
+import ./plan { Cluster, Plan }
+import ./promises
 import ./rounding
 
 // `counts` and the table's names follow the plan's list of clusters.
@@ -13,28 +16,20 @@ pub data WrongSize { buckets: Size }
 
 // `previous` is none for a first table.
 pub fn compile(input: Plan, previous: BucketTable?) -> Compiled {
-  // Every bucket has exactly one destination, which is a cluster of the plan.
+  claim if succeeds { promises.covers_every_bucket(input, result.next.by_bucket()) }
+  claim if succeeds { promises.avoids_drained(input, result.next.by_bucket()) }
+  claim if succeeds { promises.keeps_caps(input, result.next.by_bucket()) }
+  claim if succeeds and previous is some(was) {
+    promises.moves_fewest(was.by_bucket(), result.next.by_bucket())
+  }
+
+  // The counts that are reported are those of the table.
   claim if succeeds {
     result.next.names == input.cluster_names()
       and result.counts.size == input.clusters.size
-      and has_counts(result.next.owners, input.buckets, result.counts)
-  }
-
-  // A drained cluster gets no bucket.
-  claim if succeeds {
-    every owner in result.next.owners { not input.clusters[owner].is_drained }
-  }
-
-  // No cluster exceeds its cap, not even by rounding.
-  claim if succeeds {
-    every id, cluster in input.clusters {
-      if cluster.cap is some(cap) { cap.allows(owned(result.next.owners, id), input.buckets) }
-    }
-  }
-
-  // Only as many buckets change owner as the new counts require.
-  claim if succeeds {
-    moves_fewest(previous_owners(input, previous), result.next.owners, result.counts)
+      and every id, cluster in input.clusters {
+        result.counts[id] == result.next.by_bucket().count_of(cluster.name)
+      }
   }
 
   if previous is some(was) and was.owners.size != input.buckets {
@@ -47,16 +42,36 @@ pub fn compile(input: Plan, previous: BucketTable?) -> Compiled {
   if not is_within_limits(input, counts) { panic("pouring stops at each cluster's limit") }
 
   next = BucketTable { names: input.cluster_names(), owners: assignment.assign(before, counts) }
+  proof counts_by_name(input, next.owners, next.by_bucket(), counts)
+  proof if previous is some(was) {
+    fewest_by_name(input, before, was.by_bucket(), next.owners, next.by_bucket(), counts)
+  }
+
   Compiled { flow: poured, counts, next }
 }
 
 fn is_within_limits(input: Plan, counts: [Size]) -> Bool {
+  claim if result { are_allowed(input, counts) }
+
   counts.size == input.clusters.size
     and every id, cluster in input.clusters { counts[id] <= cluster.limit(input.buckets) }
 }
 
+// Says that each bucket's item in `ids` is the cluster that has its owner's name, if any has.
+spec fn is_matched(clusters: [Cluster], ids: [Size?], owners: [[u8]]) -> Bool {
+  ids.size == owners.size and every bucket, owner in owners {
+    every id, cluster in clusters { (ids[bucket] == id) == (cluster.name == owner) }
+  }
+}
+
 // Each bucket's previous owner, if that's one of the plan's clusters. They're matched by name.
 fn previous_owners(input: Plan, previous: BucketTable?) -> List<Size?> {
+  claim if previous is some(was) {
+    is_matched(input.clusters, result, was.by_bucket())
+  } else {
+    result.size == input.buckets
+  }
+
   was = previous else return List.filled(input.buckets, none)
   names = input.cluster_names()
   ids = was.names.map(name => names.find(name))

@@ -1,0 +1,40 @@
+// The rules of NOTES.md, for claims to use.
+//
+// They speak of a table as a load balancer sees it, which is a name for each bucket. They call none
+// of the program's code, so that a slip there can't change what they mean.
+import ./plan { Plan }
+
+// Rule 1: every bucket has exactly one destination, and it's a cluster of the plan.
+pub spec fn covers_every_bucket(input: Plan, owners: [[u8]]) -> Bool {
+  owners.size == input.buckets and every owner in owners {
+    any cluster in input.clusters { cluster.name == owner }
+  }
+}
+
+// Rule 2: a drained cluster gets no bucket.
+pub spec fn avoids_drained(input: Plan, owners: [[u8]]) -> Bool {
+  every cluster in input.clusters {
+    if cluster.is_drained { not owners.has(cluster.name) }
+  }
+}
+
+// Rule 3: no cluster gets more than its cap, not even by rounding.
+pub spec fn keeps_caps(input: Plan, owners: [[u8]]) -> Bool {
+  every cluster in input.clusters {
+    if cluster.cap is some(cap) { cap.allows(owners.count_of(cluster.name), input.buckets) }
+  }
+}
+
+// Rule 5: no table that gives each name as many buckets as `after` does is closer to `before`.
+pub spec fn moves_fewest(before: [[u8]], after: [[u8]]) -> Bool {
+  before.size == after.size and every rival: List<List<u8>> {
+    if is_permutation(rival, after) { changes(before, after) <= changes(before, rival) }
+  }
+}
+
+// How many buckets have changed owner, between two tables of the same size.
+pub spec fn changes(before: [[u8]], after: [[u8]]) -> Int {
+  if before.size == 0 or after.size == 0 { return 0 }
+  (was, now) = (before.size - 1, after.size - 1)
+  changes(before[..was], after[..now]) + Int(before[was] != after[now])
+}

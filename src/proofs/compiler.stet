@@ -1,0 +1,96 @@
+// The code knows a cluster by its position in the plan, and the promises know it by its name. These
+// lemmas carry facts from one to the other.
+part of compiler
+
+// Says that `owners` has the name of the cluster at each position in `ids`.
+spec fn is_named(clusters: [Cluster], ids: [Size], owners: [[u8]]) -> Bool {
+  ids.size == owners.size
+    and every bucket, id in ids { id < clusters.size and owners[bucket] == clusters[id].name }
+}
+
+proof fn counts_agree(clusters: [Cluster], ids: [Size], owners: [[u8]], id: Int) {
+  decreases ids.size
+  require plan.has_good_names(clusters), is_named(clusters, ids, owners), 0 <= id < clusters.size
+  claim owners.count_of(clusters[id].name) == owned(ids, id)
+
+  if ids.size > 0 {
+    last = ids.size - 1
+    counts_agree(clusters, ids[..last], owners[..last], id)
+    count_of_last(owners, clusters[id].name)
+  }
+}
+
+spec fn are_allowed(input: Plan, counts: [Size]) -> Bool {
+  counts.size == input.clusters.size
+    and every id, cluster in input.clusters { cluster.may_have(counts[id], input.buckets) }
+}
+
+proof fn counts_by_name(input: Plan, ids: [Size], owners: [[u8]], counts: [Size]) {
+  require is_named(input.clusters, ids, owners)
+  require has_counts(ids, input.buckets, counts), are_allowed(input, counts)
+  claim every id, cluster in input.clusters { owners.count_of(cluster.name) == counts[id] }
+  claim promises.covers_every_bucket(input, owners)
+  claim promises.avoids_drained(input, owners) and promises.keeps_caps(input, owners)
+
+  prove every id, cluster in input.clusters {
+    owners.count_of(cluster.name) == counts[id] and owners.has(cluster.name) == (counts[id] > 0)
+  } by {
+    counts_agree(input.clusters, ids, owners, id)
+    count_of_positive(owners, cluster.name)
+  }
+}
+
+proof fn moves_agree(
+  clusters: [Cluster],
+  was: [Size?],
+  before: [[u8]],
+  ids: [Size],
+  after: [[u8]],
+) {
+  decreases ids.size
+  require is_matched(clusters, was, before), is_named(clusters, ids, after), was.size == ids.size
+  claim promises.changes(before, after) == assignment.moved(was, ids)
+
+  if ids.size > 0 {
+    last = ids.size - 1
+    moves_agree(clusters, was[..last], before[..last], ids[..last], after[..last])
+  }
+}
+
+spec fn positions(clusters: [Cluster], owners: [[u8]]) -> List<Size> {
+  owners.map(owner => Size.of(clusters.find_where(cluster => cluster.name == owner) else 0) else 0)
+}
+
+// Each rival table of names is also one of positions, with the same counts and the same moves.
+proof fn fewest_by_name(
+  input: Plan,
+  was: [Size?],
+  before: [[u8]],
+  ids: [Size],
+  after: [[u8]],
+  counts: [Size],
+) {
+  require is_matched(input.clusters, was, before), is_named(input.clusters, ids, after)
+  require counts.size == input.clusters.size, has_counts(ids, was.size, counts)
+  require assignment.moves_fewest(was, ids, counts)
+  claim promises.moves_fewest(before, after)
+
+  clusters = input.clusters
+  moves_agree(clusters, was, before, ids, after)
+  prove every rival: List<List<u8>> {
+    if is_permutation(rival, after) {
+      promises.changes(before, after) <= promises.changes(before, rival)
+    }
+  } by {
+    rival_ids = positions(clusters, rival)
+    prove every owner in rival { after.has(owner) }
+    prove is_named(clusters, rival_ids, rival)
+    prove every id, count in counts { owned(rival_ids, id) == count } by {
+      counts_agree(clusters, ids, after, id)
+      counts_agree(clusters, rival_ids, rival, id)
+    }
+
+    prove has_counts(rival_ids, was.size, counts)
+    moves_agree(clusters, was, before, rival_ids, rival)
+  }
+}
