@@ -23,6 +23,15 @@ pub fn compile(input: Plan, previous: BucketTable?) -> Compiled {
     promises.moves_fewest(was.by_bucket(), result.next.by_bucket())
   }
 
+  claim if succeeds {
+    promises.follows_shares(input, result.flow.shares, result.next.by_bucket())
+  }
+
+  // The shares are the ones that the rules give, and nothing else is a reason to refuse a plan.
+  claim if succeeds { identical(result.flow, flow.pour(input)) }
+  claim (fails WrongSize) == (previous is some(was) and was.owners.size != input.buckets)
+  claim if fails flow.DoesNotFit(_) { flow.pour(input) fails }
+
   // The counts that are reported are those of the table.
   claim if succeeds {
     result.next.names == input.cluster_names()

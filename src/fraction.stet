@@ -23,6 +23,11 @@ pub spec fn Fraction.is_ratio(self, top: Int, bottom: Int) -> Bool {
   bottom > 0 and @top() * bottom == top * @bottom()
 }
 
+// Says that this is less than 1 away from `whole`.
+pub spec fn Fraction.is_near(self, whole: Int) -> Bool {
+  (whole - 1) * @bottom() < @top() < (whole + 1) * @bottom()
+}
+
 // A fraction compares with `a` / `b` as any ratio that it equals does.
 pub proof fn Fraction.compares_as(self, top: Int, bottom: Int, a: Int, b: Int) {
   require @is_ratio(top, bottom)

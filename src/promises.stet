@@ -2,6 +2,7 @@
 //
 // They speak of a table as a load balancer sees it, which is a name for each bucket. They call none
 // of the program's code, so that a slip there can't change what they mean.
+import ./fraction { Fraction }
 import ./plan { Plan }
 
 // Rule 1: every bucket has exactly one destination, and it's a cluster of the plan.
@@ -37,4 +38,10 @@ pub spec fn changes(before: [[u8]], after: [[u8]]) -> Int {
   if before.size == 0 or after.size == 0 { return 0 }
   (was, now) = (before.size - 1, after.size - 1)
   changes(before[..was], after[..now]) + Int(before[was] != after[now])
+}
+
+// Rule 6: each cluster gets its exact share, rounded up or down to a whole bucket.
+pub spec fn follows_shares(input: Plan, shares: [Fraction], owners: [[u8]]) -> Bool {
+  shares.size == input.clusters.size
+    and every id, cluster in input.clusters { shares[id].is_near(owners.count_of(cluster.name)) }
 }

@@ -8,6 +8,7 @@ pub fn round_shares(shares: [Fraction], held: [Size], total: Size) -> List<Size>
   // No bucket is lost or made up, and a share only goes to a whole number next to it.
   claim result.size == shares.size and result.sum() == total
   claim every cluster, share in shares { share.floor() <= result[cluster] <= share.ceiling() }
+  claim every cluster, share in shares { share.is_near(result[cluster]) }
 
   floors = shares.map(share => share.floor())
   ceilings = shares.map(share => share.ceiling())
