@@ -1,5 +1,7 @@
 // The table that load balancers read. Its file has a line such as "17 us-east" for each bucket.
-import ./source
+part proofs/bucket_table
+
+import ./source { Line }
 
 // Each bucket's owner is a position in `names`.
 pub data BucketTable { names: List<Text>, owners: List<Size> }
@@ -25,10 +27,36 @@ pub fn BucketTable.encode(self) -> Text {
   text
 }
 
+// The owners that a file lists, or none if it isn't a table.
+pub spec fn owners_in(text: [u8]) -> List<List<u8>>? { owners_on(source.lines_in(text)) }
+
 // The buckets have to be in order from 0, which rules out a gap and a second owner.
+spec fn owners_on(lines: [[u8]]) -> List<List<u8>>? {
+  if lines.size == 0 { return some([]) }
+  earlier = try owners_on(lines[..lines.size - 1])
+  match source.words_on(lines[lines.size - 1]) {
+    [] => earlier
+    [bucket, name] if bucket.parse_digits(10) == earlier.size and source.is_name(name) =>
+      earlier + [name]
+    else => none
+  }
+}
+
 pub fn parse(text: Str) -> BucketTable {
+  claim if succeeds { owners_in(text) == result.by_bucket() } else { owners_in(text) is none }
+
   var ids = Map<Text, Size>(), owners = List<Size>()
-  source.each_line(text, line => {
+  lines = text.lines()
+  prove lines == source.lines_in(text)
+  for index, raw in lines {
+    invariant every id, name in ids.keys() { ids.get(name) == id }
+    invariant every owner in owners { owner < ids.size }
+    invariant owners_on(lines[..index]) is some(names)
+      and names.size == owners.size
+      and every bucket, owner in owners { names[bucket] == ids.keys()[owner] }
+
+    proof mistakes_last(lines, index + 1)
+    line = Line.parse(index + 1, raw) else continue
     [bucket, word] = line.words else fail line.mistake("expected a bucket and a cluster's name")
     if bucket.parse_digits(10) != owners.size {
       fail line.mistake("expected bucket {owners.size}, not '{bucket}'")
@@ -36,7 +64,7 @@ pub fn parse(text: Str) -> BucketTable {
 
     next_id = ids.size
     owners.push(ids.get_or_insert(line.name(word), next_id))
-  })
+  }
 
   BucketTable { names: ids.keys(), owners }
 }

@@ -20,7 +20,10 @@ type Level { rule: Size, indent: Size }
 
 pub fn parse(text: Str) -> Plan {
   var draft = Draft {}
-  source.each_line(text, line => draft.add(line))
+  for index, raw in text.lines() {
+    if Line.parse(index + 1, raw) is some(line) { draft.add(line) }
+  }
+
   buckets = draft.buckets else fail whole_file("a plan needs a line such as 'buckets 1000'")
   if draft.rules.is_empty() {
     fail whole_file("a plan needs a rule that says where traffic goes")

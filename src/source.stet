@@ -10,14 +10,27 @@ pub fn Line.mistake(self, message: Str) -> Mistake { Mistake { line: @number, me
 
 const blanks = ascii_set(" \t")
 
-// Calls `handle` on each line that has more than blanks and a comment.
-pub fn each_line<E>(text: Str, handle: fn(Line) fails E) {
-  for index, line in text.trim_prefix("\u{feff}").lines() {
-    (content, _) = line.cut('#')
-    words = content.words().list()
-    if words.is_empty() { continue }
-    handle(Line { number: index + 1, indent: content[..content.skip(0, blanks)], words })
+// A file's lines, after any byte-order mark.
+pub spec fn lines_in(text: [u8]) -> List<List<u8>> {
+  lines = text.line_list()
+  if lines.size > 0 and lines[0].starts_with("\u{feff}") {
+    if text.size == 3 { [] } else { [lines[0][3..]] + lines[1..] }
+  } else {
+    lines
   }
+}
+
+// The words of a line, up to any comment.
+pub spec fn words_on(line: [u8]) -> List<List<u8>> { line.cut('#').0.word_list() }
+
+// Returns none if the line only has blanks and a comment.
+pub fn Line.parse(number: Int, text: Str) -> Line? {
+  claim if result is some(line) { line.words == words_on(text) } else { words_on(text).size == 0 }
+
+  (content, _) = text.cut('#')
+  words = content.words().list()
+  if words.is_empty() { return none }
+  Line { number, indent: content[..content.skip(0, blanks)], words }
 }
 
 const name_bytes =
