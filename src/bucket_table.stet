@@ -21,9 +21,25 @@ pub fn BucketTable.counts_by_name(self) -> Map<Text, Int> {
   counts
 }
 
+// The file for these owners.
+pub spec fn text_of(owners: [[u8]]) -> [u8] {
+  if owners.size == 0 { return [] }
+  last = owners.size - 1
+  text_of(owners[..last]) + decimal(last) + " " + owners[last] + "\n"
+}
+
 pub fn BucketTable.encode(self) -> Text {
+  claim result == text_of(@by_bucket())
+  claim if every name in @names { source.is_name(name) } { owners_in(result) == @by_bucket() }
+
   var text = ""
-  for bucket, owner in @owners { text.add("{bucket} {@names[owner]}\n") }
+  for bucket, owner in @owners {
+    invariant text == text_of(@by_bucket()[..bucket])
+
+    text.add("{bucket} {@names[owner]}\n")
+  }
+
+  proof if every name in @names { source.is_name(name) } { reads_back(@by_bucket()) }
   text
 }
 
