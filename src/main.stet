@@ -3,12 +3,14 @@
 // This is the only module that touches files or prints.
 import cli
 import io
+import system { Disk }
 import ./bucket_table
 import ./compiler
 import ./explanation
 import ./flow
 import ./plan { Plan }
 import ./plan_file
+import ./promises
 import ./report
 import ./source
 
@@ -23,6 +25,17 @@ data Options {
 Options is cli.Cli {
   plan_file as "PLAN", table_file as "TABLE", is_dry_run as "-n --dry-run"
 }
+
+// Only `run` changes a file, and only by `io.update`, which writes a draft and then publishes it.
+claim never uses files except [files.read, io.update]
+claim never uses io.update except [run]
+
+// Nothing is written but the text of a table that was built, so a refusal leaves the old one alone.
+claim before Disk.write_at(_, at, data) {
+  last build returned output and at == 0 and data == output.table_text
+}
+
+claim before Disk.publish(_, _, _) { last build returned _ }
 
 table Problem | exit_code: u8 {
   refused     | 1
@@ -55,6 +68,8 @@ data Output { table_text: Text, report: Text }
 
 // `contents` is what the table's file holds, or none if it doesn't exist.
 fn build(input: Plan, file: cli.File, contents: [u8]?) -> Output {
+  claim if succeeds { promises.may_replace(input, contents, result.table_text) }
+
   previous = contents.map(
     bytes => bucket_table.parse(decode(file, bytes))
   ) catch source.Mistake(e) {
@@ -78,7 +93,12 @@ fn build(input: Plan, file: cli.File, contents: [u8]?) -> Output {
 fn run(options: Options) -> Text {
   // A dry run changes no file.
   claim if options.is_dry_run { io.update never called }
-  claim never uses files except [files.read, io.update]
+
+  // Any other run saves its table, or fails.
+  claim if succeeds and not options.is_dry_run { io.update returned _ }
+
+  // The table is built for the plan that was read.
+  claim before build(input, _, _) { last read_plan returned read and identical(read, input) }
 
   input = read_plan(options.plan_file)
   file = options.table_file
@@ -93,6 +113,9 @@ fn run(options: Options) -> Text {
   // Runs take turns here, so each one's moves are counted from the table that it replaces.
   var account = ""
   io.update(file.path(), contents => {
+    // What's saved keeps the rules, and its moves are counted from what the file holds.
+    claim if succeeds { promises.may_replace(input, contents, result) }
+
     output = build(input, file, contents)
     account = output.report
     output.table_text.into_bytes()
@@ -107,6 +130,11 @@ fn complain(problem: Problem, message: Str) -> u8 {
 }
 
 fn main() -> u8 {
+  claim if result == 0 and run called { run returned _ }
+  claim before run(options) {
+    last cli.read<Options> returned given and given.is_dry_run == options.is_dry_run
+  }
+
   options = cli.read<Options>("splits") catch e { return cli.report(e) }
   account = run(options) catch e {
     return match e {

@@ -2,6 +2,8 @@
 //
 // They speak of a table as a load balancer sees it, which is a name for each bucket. They call none
 // of the program's code, so that a slip there can't change what they mean.
+import ./bucket_table
+import ./flow
 import ./fraction { Fraction }
 import ./plan { Plan }
 
@@ -44,4 +46,20 @@ pub spec fn changes(before: [[u8]], after: [[u8]]) -> Int {
 pub spec fn follows_shares(input: Plan, shares: [Fraction], owners: [[u8]]) -> Bool {
   shares.size == input.clusters.size
     and every id, cluster in input.clusters { shares[id].is_near(owners.count_of(cluster.name)) }
+}
+
+// Says that a file which holds `was`, or is missing if that's none, may be replaced by `text`.
+pub spec fn may_replace(input: Plan, was: [u8]?, text: [u8]) -> Bool {
+  after = bucket_table.owners_in(text) else return false
+  if was is some(contents) {
+    before = bucket_table.owners_in(contents) else return false
+    if not moves_fewest(before, after) { return false }
+  }
+
+  text == bucket_table.text_of(after)
+    and covers_every_bucket(input, after)
+    and avoids_drained(input, after)
+    and keeps_caps(input, after)
+    and flow.pour(input) returns poured
+    and follows_shares(input, poured.shares, after)
 }
