@@ -48,7 +48,7 @@ pub fn compile(input: Plan, previous: BucketTable?) -> Compiled {
   poured = flow.pour(input)
   before = previous_owners(input, previous)
   counts = rounding.round_shares(poured.shares, count_held(input, before), input.buckets)
-  if not is_within_limits(input, counts) { panic("pouring stops at each cluster's limit") }
+  prove every id, cluster in input.clusters { counts[id] <= cluster.limit(input.buckets) }
 
   next = BucketTable { names: input.cluster_names(), owners: assignment.assign(before, counts) }
   proof counts_by_name(input, next.owners, next.by_bucket(), counts)
@@ -57,13 +57,6 @@ pub fn compile(input: Plan, previous: BucketTable?) -> Compiled {
   }
 
   Compiled { flow: poured, counts, next }
-}
-
-fn is_within_limits(input: Plan, counts: [Size]) -> Bool {
-  claim if result { are_allowed(input, counts) }
-
-  counts.size == input.clusters.size
-    and every id, cluster in input.clusters { counts[id] <= cluster.limit(input.buckets) }
 }
 
 // Says that each bucket's item in `ids` is the cluster that has its owner's name, if any has.

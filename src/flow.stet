@@ -23,13 +23,38 @@ pub data Route {
 pub data DoesNotFit { shares: List<Fraction> }
 
 // A cluster that's being filled. `full_at` is how much will have been poured when it's full.
-data Tank { limit: Fraction, meter: Meter = Meter(), full_at: Fraction? = none, has_room: Bool }
+type Tank { limit: Size, meter: Meter = Meter(), full_at: Fraction? = none, has_room: Bool }
+  claim every poured: Fraction {
+    if @lasts_until(poured) { @meter.is_within(@limit, poured) }
+  }
+
+// Says that it isn't full before this much has been poured, if its rate stays the same.
+spec fn Tank.lasts_until(self, poured: Fraction) -> Bool {
+  if @full_at is some(moment) { poured.is_at_most(moment) } else { true }
+}
+
+fn Tank.set_rate(edit self, rate: Fraction, poured: Fraction) {
+  proved require @lasts_until(poured)
+
+  if @meter.set_rate(rate, poured) { @full_at = @meter.reaches(@limit) }
+}
 
 pub fn pour(input: Plan) -> Flow {
+  // No cluster's share is above its cap, and a drained one's is 0.
+  claim if succeeds {
+    result.shares.size == input.clusters.size and every id, cluster in input.clusters {
+      result.shares[id].is_within(cluster.limit(input.buckets))
+    }
+  }
+
   total = Fraction(input.buckets)
   var tanks = input.clusters.map(cluster => empty_tank(cluster.limit(input.buckets)))
   var routes = List.filled(input.rules.size, Route {}), poured = Fraction(0), round: Size = 0
+  spec limits = tanks.map(tank => tank.limit)
   while poured != total {
+    invariant tanks.size == limits.size
+    invariant every id, tank in tanks { tank.limit == limits[id] and tank.lasts_until(poured) }
+
     is_open = open_rules(input, tanks.map(tank => tank.has_room))
     if not is_open[0] { fail DoesNotFit { shares: levels(tanks, poured) } }
 
@@ -42,8 +67,11 @@ pub fn pour(input: Plan) -> Flow {
     }
 
     for cluster, rate in cluster_rates(input, rates) {
-      edit tank = tanks[cluster]
-      if tank.meter.set_rate(rate, poured) { tank.full_at = tank.meter.reaches(tank.limit) }
+      invariant every id, tank in tanks {
+        tank.limit == limits[id] and (id < cluster or tank.lasts_until(poured))
+      }
+
+      tanks[cluster].set_rate(rate, poured)
     }
 
     poured = end_of_round(tanks, total)
@@ -57,17 +85,34 @@ pub fn pour(input: Plan) -> Flow {
   Flow { shares: levels(tanks, total), routes }
 }
 
-fn empty_tank(limit: Size) -> Tank { Tank { limit: Fraction(limit), has_room: limit > 0 } }
+fn empty_tank(limit: Size) -> Tank { Tank { limit, has_room: limit > 0 } }
 
 fn levels(tanks: [Tank], poured: Fraction) -> List<Fraction> {
+  claim result.size == tanks.size
+  claim every id, tank in tanks {
+    if tank.lasts_until(poured) { result[id].is_within(tank.limit) }
+  }
+
   tanks.map(tank => tank.meter.reading(poured))
 }
 
 // How much has been poured when the next cluster fills, or when all the traffic is placed.
 fn end_of_round(tanks: [Tank], total: Fraction) -> Fraction {
+  claim every tank in tanks { tank.lasts_until(result) }
+
   var end = copy total
-  for tank in tanks {
-    if tank.full_at is some(moment) and moment.is_below(end) { end = moment }
+  for id, tank in tanks {
+    invariant every earlier in 0..id { tanks[earlier].lasts_until(end) }
+
+    if tank.full_at is some(moment) and moment.is_below(end) {
+      prove every earlier in 0..id { tanks[earlier].lasts_until(moment) } by {
+        if tanks[earlier].full_at is some(later) {
+          fraction.order_is_transitive(moment, end, later)
+        }
+      }
+
+      end = moment
+    }
   }
 
   end

@@ -1,5 +1,7 @@
 // Exact fractions of any size. Nested splits multiply their denominators, which soon outgrow an
 // Int.
+part proofs/fraction
+
 import big { Nat }
 
 // A fraction that's 0 or more. It's kept in lowest terms, so `==` compares values.
@@ -23,18 +25,31 @@ pub spec fn Fraction.is_ratio(self, top: Int, bottom: Int) -> Bool {
   bottom > 0 and @top() * bottom == top * @bottom()
 }
 
+pub spec fn Fraction.is_sum(self, x: Fraction, y: Fraction) -> Bool {
+  @is_ratio(x.top() * y.bottom() + y.top() * x.bottom(), x.bottom() * y.bottom())
+}
+
+pub spec fn Fraction.is_difference(self, x: Fraction, y: Fraction) -> Bool {
+  @is_ratio(x.top() * y.bottom() - y.top() * x.bottom(), x.bottom() * y.bottom())
+}
+
+pub spec fn Fraction.is_product(self, x: Fraction, y: Fraction) -> Bool {
+  @is_ratio(x.top() * y.top(), x.bottom() * y.bottom())
+}
+
+pub spec fn Fraction.is_quotient(self, x: Fraction, y: Fraction) -> Bool {
+  @is_ratio(x.top() * y.bottom(), x.bottom() * y.top())
+}
+
 // Says that this is less than 1 away from `whole`.
 pub spec fn Fraction.is_near(self, whole: Int) -> Bool {
   (whole - 1) * @bottom() < @top() < (whole + 1) * @bottom()
 }
 
-// A fraction compares with `a` / `b` as any ratio that it equals does.
-pub proof fn Fraction.compares_as(self, top: Int, bottom: Int, a: Int, b: Int) {
-  require @is_ratio(top, bottom)
-  claim (a * @bottom() <= @top() * b) == (a * bottom <= top * b)
-  claim (a * @bottom() >= @top() * b) == (a * bottom >= top * b)
+pub spec fn Fraction.is_within(self, limit: Int) -> Bool { @top() <= limit * @bottom() }
 
-  prove (a * @bottom() - @top() * b) * bottom == (a * bottom - top * b) * @bottom()
+pub spec fn Fraction.is_at_most(self, other: Fraction) -> Bool {
+  @top() * other.bottom() <= other.top() * @bottom()
 }
 
 pub fn Fraction.new(whole: Size) -> Fraction {
@@ -87,10 +102,7 @@ pub fn Fraction.is_below(self, other: Fraction) -> Bool {
 }
 
 pub fn Fraction.plus(self, other: Fraction) -> Fraction {
-  claim result.is_ratio(
-    @top() * other.bottom() + other.top() * @bottom(),
-    @bottom() * other.bottom(),
-  )
+  claim result.is_sum(self, other)
 
   if @is_zero() { return other }
   added = @numerator.mul(other.denominator).add(other.numerator.mul(@denominator))
@@ -104,10 +116,7 @@ pub fn sum(terms: [Fraction]) -> Fraction {
 }
 
 pub fn Fraction.minus(self, other: Fraction) -> Fraction {
-  claim result.is_ratio(
-    @top() * other.bottom() - other.top() * @bottom(),
-    @bottom() * other.bottom(),
-  )
+  claim result.is_difference(self, other)
 
   difference = @numerator.mul(other.denominator).checked_sub(other.numerator.mul(@denominator))
     else panic("a fraction isn't negative")
@@ -115,14 +124,14 @@ pub fn Fraction.minus(self, other: Fraction) -> Fraction {
 }
 
 pub fn Fraction.times(self, other: Fraction) -> Fraction {
-  claim result.is_ratio(@top() * other.top(), @bottom() * other.bottom())
+  claim result.is_product(self, other)
 
   reduced(@numerator.mul(other.numerator), @denominator.mul(other.denominator))
 }
 
 pub fn Fraction.over(self, other: Fraction) -> Fraction {
   require not other.is_zero()
-  claim result.is_ratio(@top() * other.bottom(), @bottom() * other.top())
+  claim result.is_quotient(self, other)
 
   @times(Fraction { numerator: other.denominator, denominator: other.numerator })
 }

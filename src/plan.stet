@@ -83,8 +83,8 @@ pub fn Cap.in_buckets(self, total: BucketCount) -> Size {
       exact = hundredths.over(Fraction(100))
       most = exact.floor()
       prove every count: Size { @allows(count, total) == (count <= most) } by {
-        hundredths.compares_as(percent.top() * total, percent.bottom(), 100 * count, 1)
-        exact.compares_as(hundredths.top(), hundredths.bottom() * 100, count, 1)
+        fraction.compares_as(hundredths, percent.top() * total, percent.bottom(), 100 * count, 1)
+        fraction.compares_as(exact, hundredths.top(), hundredths.bottom() * 100, count, 1)
         prove (count <= most) == (count * exact.bottom() <= exact.top())
       }
 
