@@ -25,6 +25,11 @@ test "a cluster that has left the plan gives up its buckets" {
   expect next_table(thirds(), "xbxcbac") == "abacbac"
 }
 
+test "a name in another case is another cluster" {
+  expect next_table(thirds(), "BBaaacc") == "bbaaacc"
+  expect next_table(thirds(), "ccBBAAA") == "ccaaabb"
+}
+
 test "reordering the plan moves nothing" {
   reordered = "buckets 7\ncluster c\ncluster b\ncluster a\nsplit\n 1 b\n 1 c\n 1 a"
   expect next_table(reordered, "aaabbcc") == "aaabbcc"

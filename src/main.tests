@@ -104,6 +104,23 @@ test "a file that isn't a table of the plan's size is never overwritten" with sc
   })
 }
 
+test "an empty or damaged file is never overwritten" with scenarios {
+  with_tool(() => {
+    text = each("", "# only a comment\n", "0 a\n1 a\n2 b\n3", old_table + "4 a\n")
+    write_file("table", text)
+    expect run_command("even table").exit_code == 2
+    expect read_file("table") == text
+  })
+}
+
+test "a table's comments and blank lines are ignored, and aren't kept" with scenarios {
+  with_tool(() => {
+    write_file("table", "\u{feff}# by hand\r\n0 b # was a\r\n\r\n1\ta\r\n  2 b\r\n3 a")
+    expect run_command("even table").stdout.contains("No bucket changes owner.")
+    expect read_file("table") == "0 b\n1 a\n2 b\n3 a\n"
+  })
+}
+
 test "a report that nobody reads says that the table was saved" with scenarios {
   with_tool(() => {
     process = start_command("drain table")
@@ -158,11 +175,49 @@ fn expect_follows_plan(sketch: model.Sketch, shares: [F64], before: [Text], afte
   expect changed == gained
 }
 
+// Returns the buckets of a list such as "0-2, 7".
+fn buckets_in(ranges: Str) -> List<Int> {
+  var buckets = List<Int>()
+  for range in ranges.split(',') {
+    ends = range.trim().split('-').map(end => end.to_int() else panic("a bucket is a number"))
+    for bucket in ends[0]..=ends[ends.size - 1] { buckets.push(bucket) }
+  }
+
+  buckets
+}
+
+// The summary has each cluster's counts, and making the listed moves gives the new table.
+fn expect_report_matches(printed: Str, sketch: model.Sketch, before: [Text], after: [Text]) {
+  lines = printed.lines()
+  for row, at in sketch.declared {
+    name = model.names[at]
+    cells = lines[row + 1].words().list()
+    (now, was) = (after.count(owner => owner == name), before.count(owner => owner == name))
+    expect cells[0] == name
+    expect cells[2..5].map(cell => cell.to_int()) == [now, was, now - was]
+  }
+
+  if before.is_empty() { return }
+  var replayed = copy before
+  for line in lines {
+    words = line.words().list()
+    [from, "->", to, count, ..] = words else continue
+    buckets = buckets_in((line.cut('(').1 else "").trim_suffix(")"))
+    expect count.to_int() == buckets.size
+    for bucket in buckets {
+      expect replayed[bucket] == from and before[bucket] != after[bucket]
+      replayed[bucket] = to.trim_suffix(":")
+    }
+  }
+
+  expect replayed == after
+}
+
 // Runs the plan on the table called "live", and compares what's saved with the model.
 fn expect_run_follows(sketch: model.Sketch) {
   write_file("plan", sketch.source())
   (text, before) = (read_file("live"), saved_owners("live"))
-  exit_code = run_command("plan live").exit_code
+  CommandResult { exit_code, stdout, .. } = run_command("plan live")
   shares = sketch.shares() else {
     expect exit_code == 1 and read_file("live") == text
     return
@@ -171,6 +226,7 @@ fn expect_run_follows(sketch: model.Sketch) {
   after = saved_owners("live")
   expect exit_code == 0
   expect_follows_plan(sketch, shares, before, after)
+  expect_report_matches(stdout, sketch, before, after)
   expect run_command("plan live").stdout.contains("No bucket changes owner.")
   expect saved_owners("live") == after
 }

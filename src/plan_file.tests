@@ -37,6 +37,11 @@ test "mistakes in the number of buckets" {
   expect mistake_in("buckets 1\n\nbuckets 1") == "3: the number of buckets was already given"
 }
 
+test "a keyword can't name a cluster" {
+  word = each("buckets", "cluster", "fallback", "sliver", "split")
+  expect mistake_in("cluster {word}") == "1: '{word}' is a keyword, and can't name a cluster"
+}
+
 test "mistakes in a cluster" {
   expect mistake_in("cluster") == "1: a cluster needs a name"
   expect mistake_in("cluster a\ncluster a") == "2: cluster a was already declared"
