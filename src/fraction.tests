@@ -33,6 +33,7 @@ test "a decimal that isn't exact says so" {
   expect Fraction(100).decimal(3) == "100"
   expect Fraction(0).decimal(3) == "0"
   expect ratio(1, 8).decimal(3) == "0.125"
+  expect ratio(1, 8).decimal(2) == "~0.13"
   expect ratio(2, 3).decimal(3) == "~0.667"
   expect ratio(99_999, 100_000).decimal(3) == "~1.000"
   expect "{ratio(2000, 6)}" == "1000/3"

@@ -113,6 +113,14 @@ test "an empty or damaged file is never overwritten" with scenarios {
   })
 }
 
+test "a table that can't be read isn't taken for a missing one" with scenarios {
+  with_tool(() => {
+    write_file("folder/file", "")
+    result = run_command("even folder {each("", "--dry-run")}")
+    expect result.exit_code == 2 and result.stdout == ""
+  })
+}
+
 test "a table's comments and blank lines are ignored, and aren't kept" with scenarios {
   with_tool(() => {
     write_file("table", "\u{feff}# by hand\r\n0 b # was a\r\n\r\n1\ta\r\n  2 b\r\n3 a")

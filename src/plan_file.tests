@@ -94,6 +94,10 @@ test "mistakes in the nesting" {
   expect mistake_in_rules("fallback\n a\n {each("split", "fallback")}")
     == "6: this rule has no branches indented below it"
   expect mistake_in_rules("a\ncluster c") == "5: 'cluster' lines come before the rules"
+  expect mistake_in("cluster a\na\nbuckets 1") == "3: 'buckets' lines come before the rules"
+  expect mistake_in_rules("fallback\n  a\n b") == "6: this line doesn't line up with line 5"
+  expect mistake_in_rules("  fallback\n    a\n{each(" ", "  ")}b")
+    == "6: a plan has one top rule, so indent this line below a split or a fallback"
 }
 
 test "mistakes in a branch" {
@@ -106,6 +110,10 @@ test "mistakes in a branch" {
     == "4: this split mixes percentages with plain weights"
   expect mistake_in_rules("split\n 50% a\n 49.9% b")
     == "4: this split's percentages add up to 99.9%, not 100%"
+  expect mistake_in_rules("split\n 50% a\n 50.1% b")
+    == "4: this split's percentages add up to 100.1%, not 100%"
+  expect mistake_in_rules("split a,b\n 1 a")
+    == "4: 'a,b' isn't a name: use ASCII letters, digits and - _ . :"
   expect mistake_in_rules(each("split\n 0 a", "split\n 0 a\n sliver 1 b"))
     == "4: this split needs a branch that has a weight above 0 and isn't a sliver"
   expect mistake_in_rules("split\n sliver") == "5: a sliver needs a weight"

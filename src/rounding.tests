@@ -11,6 +11,7 @@ test "a tie goes to the cluster that has the bucket, and then to the first" {
   thirds = shares_of(10, [1, 1, 1])
   expect round_shares(thirds, [3, 3, 4], 10) == [3, 3, 4]
   expect round_shares(thirds, [3, 0, 3], 10) == [4, 3, 3]
+  expect round_shares(thirds, [0, 1, 9], 10) == [3, 3, 4]
 }
 
 test "a whole share is never rounded up" {

@@ -36,5 +36,6 @@ printf '0 b\n1 b\n2 b\n' | diff - live/table
 expect_exit 2 missing live/table
 expect_exit 2 plan missing/table
 expect_exit 2 plan live
+expect_exit 2 plan live --dry-run
 expect_exit 0 --help
 grep -q usage out
