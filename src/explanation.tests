@@ -64,6 +64,18 @@ test "spill only comes from a branch that closed earlier, and never reaches a sl
   expect spill_lines(clusters + "split\n 1 a\n 1 b\n 1 c\n sliver 1 d") == ["a", "a, b"]
 }
 
+test "no spill comes from a branch that's switched off, or reaches a choice that isn't used" {
+  clusters = "buckets 10\ncluster a drained\ncluster b\ncluster c\n"
+  expect spill_lines(clusters + "split\n 0 a\n 1 b") == []
+  expect spill_lines(clusters + "fallback\n a\n b\n c") == ["a"]
+}
+
+test "five sources are all listed" {
+  clusters = "buckets 1\ncluster z\n"
+    + ["a", "b", "c", "d", "e"].map(name => "cluster {name} drained\n").join("")
+  expect spill_lines(clusters + "fallback\n a\n b\n c\n d\n e\n z") == ["a, b, c, d, e"]
+}
+
 test "a long list of sources is cut short" {
   names = List.filled_by(7, at => "s{at}")
   clusters = names.map(name => "cluster {name} drained\n").join("")

@@ -44,3 +44,18 @@ test "the report says when there's nothing to compare, or nothing moves" {
   expect report_on(sample, "0 c\n1 c\n2 a\n3 c\n4 c\n5 c\n")
     .ends_with("\nNo bucket changes owner.\n")
 }
+
+test "the share that's shown is the exact one, and being rounded up to a cap isn't being full" {
+  text = report_on("buckets 7\ncluster a cap 4 buckets\ncluster b\nsplit\n 1 a\n 1 b", none)
+  expect text.starts_with("""
+    cluster  share  buckets  before  change
+    a          50%        4       0      +4
+    b          50%        3       0      +3
+
+    a: 4 buckets
+      Line 5 sends it 50%
+        by way of 1/2 of the split on line 4
+      Its exact share is 7/2 buckets (3.5), which is rounded up.
+
+    """)
+}
