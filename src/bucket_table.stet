@@ -33,11 +33,7 @@ pub fn BucketTable.encode(self) -> Text {
   claim if every name in @names { source.is_name(name) } { owners_in(result) == @by_bucket() }
 
   var text = ""
-  for bucket, owner in @owners {
-    invariant text == text_of(@by_bucket()[..bucket])
-
-    text.add("{bucket} {@names[owner]}\n")
-  }
+  for bucket, owner in @owners { text.add("{bucket} {@names[owner]}\n") }
 
   proof if every name in @names { source.is_name(name) } { reads_back(@by_bucket()) }
   text

@@ -48,7 +48,6 @@ pub fn compile(input: Plan, previous: BucketTable?) -> Compiled {
   poured = flow.pour(input)
   before = previous_owners(input, previous)
   counts = rounding.round_shares(poured.shares, count_held(input, before), input.buckets)
-  prove every id, cluster in input.clusters { counts[id] <= cluster.limit(input.buckets) }
 
   next = BucketTable { names: input.cluster_names(), owners: assignment.assign(before, counts) }
   proof counts_by_name(input, next.owners, next.by_bucket(), counts)

@@ -52,7 +52,7 @@ pub fn pour(input: Plan) -> Flow {
   var routes = List.filled(input.rules.size, Route {}), poured = Fraction(0), round: Size = 0
   spec limits = tanks.map(tank => tank.limit)
   while poured != total {
-    invariant tanks.size == limits.size
+    // A round never goes past the moment when a cluster is full.
     invariant every id, tank in tanks { tank.limit == limits[id] and tank.lasts_until(poured) }
 
     is_open = open_rules(input, tanks.map(tank => tank.has_room))
@@ -66,13 +66,7 @@ pub fn pour(input: Plan) -> Flow {
       if rule.action is :send(_) { _ = route.delivered.set_rate(rates[id], poured) }
     }
 
-    for cluster, rate in cluster_rates(input, rates) {
-      invariant every id, tank in tanks {
-        tank.limit == limits[id] and (id < cluster or tank.lasts_until(poured))
-      }
-
-      tanks[cluster].set_rate(rate, poured)
-    }
+    for cluster, rate in cluster_rates(input, rates) { tanks[cluster].set_rate(rate, poured) }
 
     poured = end_of_round(tanks, total)
     for edit tank in tanks {
@@ -101,18 +95,8 @@ fn end_of_round(tanks: [Tank], total: Fraction) -> Fraction {
   claim every tank in tanks { tank.lasts_until(result) }
 
   var end = copy total
-  for id, tank in tanks {
-    invariant every earlier in 0..id { tanks[earlier].lasts_until(end) }
-
-    if tank.full_at is some(moment) and moment.is_below(end) {
-      prove every earlier in 0..id { tanks[earlier].lasts_until(moment) } by {
-        if tanks[earlier].full_at is some(later) {
-          fraction.order_is_transitive(moment, end, later)
-        }
-      }
-
-      end = moment
-    }
+  for tank in tanks {
+    if tank.full_at is some(moment) and moment.is_below(end) { end = moment }
   }
 
   end

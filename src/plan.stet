@@ -85,7 +85,6 @@ pub fn Cap.in_buckets(self, total: BucketCount) -> Size {
       prove every count: Size { @allows(count, total) == (count <= most) } by {
         fraction.compares_as(hundredths, percent.top() * total, percent.bottom(), 100 * count, 1)
         fraction.compares_as(exact, hundredths.top(), hundredths.bottom() * 100, count, 1)
-        prove (count <= most) == (count * exact.bottom() <= exact.top())
       }
 
       most

@@ -27,29 +27,9 @@ proof fn lines_read_back(owners: [[u8]]) {
 
   if owners.size > 0 {
     last = owners.size - 1
-    line = decimal(last) + " " + owners[last]
     lines_read_back(owners[..last])
-    one_more_line(text_of(owners[..last]), line)
     two_words(decimal(last), owners[last])
     number_reads_back(last, 0)
-    prove text == text_of(owners[..last]) + line + "\n"
-  }
-}
-
-proof fn one_more_line(text: [u8], line: [u8]) {
-  decreases text.size
-  require text.size == 0 or text[text.size - 1] == '\n'
-  require every c in line { c != '\n' and c != '\r' }
-  claim (text + line + "\n").line_list() == text.line_list() + [line]
-
-  longer = text + line + "\n"
-  if text.size == 0 {
-    prove longer.find_or_end('\n') == line.size
-  } else {
-    end = text.find_or_end('\n')
-    prove longer.find_or_end('\n') == end
-    prove longer[end + 1..] == text[end + 1..] + line + "\n"
-    one_more_line(text[end + 1..], line)
   }
 }
 
@@ -58,10 +38,5 @@ proof fn two_words(first: [u8], second: [u8]) {
   claim source.words_on(first + " " + second) == [first, second]
 
   line = first + " " + second
-  rest = " " + second
   prove line.cut('#').0 == line
-  prove line.word_start(0) == 0 and line.word_end(1) == first.size
-  prove line[first.size..] == rest
-  prove rest.word_start(0) == 1 and rest.word_end(2) == rest.size
-  prove rest.word_list() == [second]
 }

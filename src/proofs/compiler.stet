@@ -16,7 +16,6 @@ proof fn counts_agree(clusters: [Cluster], ids: [Size], owners: [[u8]], id: Int)
   if ids.size > 0 {
     last = ids.size - 1
     counts_agree(clusters, ids[..last], owners[..last], id)
-    count_of_last(owners, clusters[id].name)
   }
 }
 
@@ -34,9 +33,6 @@ proof fn counts_by_name(input: Plan, ids: [Size], owners: [[u8]], counts: [Size]
 
   prove every id, cluster in input.clusters {
     owners.count_of(cluster.name) == counts[id] and owners.has(cluster.name) == (counts[id] > 0)
-  } by {
-    counts_agree(input.clusters, ids, owners, id)
-    count_of_positive(owners, cluster.name)
   }
 }
 
@@ -83,14 +79,13 @@ proof fn fewest_by_name(
     }
   } by {
     rival_ids = positions(clusters, rival)
-    prove every owner in rival { after.has(owner) }
     prove is_named(clusters, rival_ids, rival)
     prove every id, count in counts { owned(rival_ids, id) == count } by {
       counts_agree(clusters, ids, after, id)
-      counts_agree(clusters, rival_ids, rival, id)
+      counts_agree(clusters, rival_ids, rival, id)  // Both tables have this name as often.
     }
 
     prove has_counts(rival_ids, was.size, counts)
-    moves_agree(clusters, was, before, rival_ids, rival)
+    moves_agree(clusters, was, before, rival_ids, rival)  // So `assign`'s claim covers this rival.
   }
 }

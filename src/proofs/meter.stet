@@ -8,7 +8,6 @@ proof fn reads_its_amount(meter: Meter, limit: Int, poured: Fraction) {
   }
 
   if meter.rate.top() == 0 or identical(meter.since, poured) {
-    prove meter.amount.is_ratio(meter.top_at(poured), meter.bottom_at(poured))
     fraction.compares_as(meter.amount, meter.top_at(poured), meter.bottom_at(poured), limit, 1)
   }
 }
@@ -45,7 +44,6 @@ proof fn moment_is_exact(
   (amount, since, rate) = (meter.amount, meter.since, meter.rate)
   room_top = limit * amount.bottom() - amount.top()
   (top, bottom) = (room_top * rate.bottom(), amount.bottom() * rate.top())
-  fraction.multiplies(wait, room, room_top, amount.bottom(), rate.bottom(), rate.top())
   fraction.adds(moment, since, wait, top, bottom)
 
   (end_top, end_bottom) = (since.top() * bottom + top * since.bottom(), since.bottom() * bottom)
