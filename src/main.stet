@@ -130,7 +130,10 @@ fn complain(problem: Problem, message: Str) -> u8 {
 }
 
 fn main() -> u8 {
-  claim if result == 0 and run called { run returned _ }
+  // Once the arguments are accepted, an exit code of 0 means that the run succeeded.
+  claim if result == 0 { run returned _ or cli.read<Options> failed _ }
+
+  // `--dry-run` reaches `run` as it was given.
   claim before run(options) {
     last cli.read<Options> returned given and given.is_dry_run == options.is_dry_run
   }
