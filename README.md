@@ -83,20 +83,31 @@ Each exact share is rounded down, and the spare buckets go to the largest remain
 | 3 | The report couldn't be printed. Unless it was a dry run, the table was saved. |
 
 ## What's proved, and what isn't
-**Proved,** of every table that the compiler returns:
-- Every bucket has exactly one destination, which is a cluster of the plan, and each cluster has exactly its count of buckets.
-- No other table with those counts changes fewer owners. Matching the previous table's names to the plan's clusters is only tested.
+The proofs start from the plan as it was parsed, and from the bytes of the previous table. They end at the bytes that are written. src/promises.stet states the rules.
 
-It's also proved that rounding only moves a share to its floor or its ceiling, and that a dry run writes no file.
+**Proved,** of the text of every table that's saved:
+- Every bucket has exactly one destination, which is the name of a cluster of the plan.
+- A drained cluster gets no bucket, and no cluster exceeds its cap. A percentage is compared exactly, with no rounding. So a plan that can't fit is never saved.
+- No other table that gives each name as many buckets changes fewer owners from the file that it replaces.
+- Each cluster's count is less than one bucket away from its exact share, as the program computed it. That the share is the one that the rules give is only tested.
+- It reads back as the same owners, and it only replaces a file that's a table of the same size.
 
-**Checked on every run,** before anything is written, with a proof that no table can skip the checks:
-- A drained cluster gets no bucket, and no cluster exceeds its cap. Turning a cap into a number of buckets is only tested.
+**Proved,** of the command:
+- It writes no bytes to a file but those of such a table, and replaces nothing unless it has built one. So a refusal, or a mistake in the plan or the previous table, leaves the table alone.
+- A dry run writes no file. Any other run of a plan that exits with 0 has saved its table.
+
+It's also proved that adding, subtracting, multiplying, dividing and rounding fractions are exact, and that a percentage cap allows every whole bucket that fits in it.
+
+**Checked on every run,** before anything is written. The proofs rely on these checks, and a run that failed one would stop with a panic:
 - The counts add up to the size of the table.
+- Reducing a fraction keeps its value.
 
 **Only tested:**
-- The exact shares, and which plans are refused. They're compared on random plans with a model that sends traffic drop by drop.
-- The arithmetic of fractions, including floors and ceilings, and who gets the spare buckets.
-- Reading plans, reading and writing tables, and the report.
-- That a refusal leaves the table alone, that a crash or a failing disk leaves the old table or the new one, and that two runs at once take turns.
+- The exact shares, and that a plan which fits isn't refused. They're compared with a model that sends traffic drop by drop, on random plans that use the whole language, and whose clusters join, leave and change places between runs.
+- That a plan's caps, drains and rules are parsed as they were written.
+- Who gets the spare buckets, and which buckets a cluster keeps.
+- The report, whose counts and moves are compared with the saved tables.
+- That a run doesn't panic or loop forever.
+- That the library's `io.update` hands over what the file holds and saves all of the new text, that a crash or a failing disk leaves the old table or the new one, and that two runs at once take turns.
 
 A million buckets and 500 clusters take under a second. The time grows with the square of the number of clusters that fill, and faster if many rules share them: 5,000 in one split take about 20 seconds. The table has to fit in memory.

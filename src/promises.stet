@@ -1,7 +1,8 @@
 // The rules of NOTES.md, for claims to use.
 //
-// They speak of a table as a load balancer sees it, which is a name for each bucket. They call none
-// of the program's code, so that a slip there can't change what they mean.
+// They speak of a table as a load balancer sees it, which is a name for each bucket. Apart from
+// `flow.pour`, which gives the exact shares, they call none of the program's code, so that a slip
+// there can't change what they mean.
 import ./bucket_table
 import ./flow
 import ./fraction { Fraction }
