@@ -48,3 +48,27 @@ test "a plan is refused before its table is allocated" {
   text = "buckets 1000000000000\ncluster a cap 75%\na"
   expect next_table(text, none) fails flow.DoesNotFit { .. }
 }
+
+// Returns how many buckets the first of two regions gets. Each is its part of the top split, and
+// its number of equal clusters.
+fn first_region_gets(buckets: Int, first: (Str, Size), second: (Str, Size)) -> Int {
+  var clusters = "", rules = "split\n"
+  for region, (portion, size) in [first, second] {
+    rules.add(" {portion} split\n")
+    for site in 0..size {
+      clusters.add("cluster r{region}-{site}\n")
+      rules.add("  1 r{region}-{site}\n")
+    }
+  }
+
+  compile(plan_file.parse("buckets {buckets}\n{clusters}{rules}"), none).counts[..first.1].sum()
+}
+
+test "rounding a region's clusters doesn't change the region's share" {
+  expect first_region_gets(100, ("50%", 20), ("50%", 20)) == 50
+  expect first_region_gets(1000, ("50%", 300), ("50%", 400)) == 500
+}
+
+test "rounding a sliver's clusters doesn't make it grow or vanish" {
+  expect first_region_gets(1000, ("sliver 1%", each(4, 16, 25)), ("99%", each(12, 20))) == 10
+}
