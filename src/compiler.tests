@@ -1,3 +1,5 @@
+import random
+import ./model
 import ./plan_file
 
 // Tables are written here with a letter for each bucket.
@@ -71,4 +73,23 @@ test "rounding a region's clusters doesn't change the region's share" {
 
 test "rounding a sliver's clusters doesn't make it grow or vanish" {
   expect first_region_gets(1000, ("sliver 1%", each(4, 16, 25)), ("99%", each(12, 20))) == 10
+}
+
+test "the clusters of any one rule are together less than a bucket from their share" (seed: u64) {
+  var rng = random.new(seed)
+  for buckets in [7, 30, 100] {
+    sketch = model.random_fleet(edit rng, buckets)
+    shares = sketch.shares() else continue
+    counts = compile(plan_file.parse(sketch.source()), none).counts
+    everywhere = sketch.top.sites()
+    for rule in sketch.top.rules() {
+      // A table doesn't say which rule sent a bucket to a cluster that several share.
+      sites = rule.sites()
+      if everywhere.count(at => sites.has(at)) > sites.size { continue }
+
+      var error = 0.0
+      for at in Set.of(sites) { error += F64(counts[at]) - shares[at] }
+      expect error.abs() < 1.0 - 1e-6
+    }
+  }
 }

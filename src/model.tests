@@ -4,6 +4,8 @@ import random
 // Some of these are alike, so that a loose match of names would be noticed.
 pub const names: List<Text> = ["a", "A", "ab", "b", "1", "01", "c.d:80"]
 
+pub fn name_of(site: Int) -> Text { names.get(site) else "site-{site}" }
+
 pub type Node = site(Int) | split(List<Part>) | fallback(List<Node>)
 
 // `weight` is in hundredths. If it's a percentage, so are the other weights of its split.
@@ -12,8 +14,7 @@ pub data Part { weight: Int, is_percent: Bool = false, is_sliver: Bool, node: No
 // `limit` is the most buckets that `options` allow.
 pub data Site { options: Text, limit: Int }
 
-// `sites` has an item for each of `names`, but the plan only has the `declared` ones, in that
-// order.
+// The plan only has the `declared` ones of `sites`, in that order.
 pub data Sketch { buckets: Int, sites: List<Site>, declared: List<Int>, top: Node }
 
 // Makes a plan with few clusters, so that its rules often share one. If it's `plain`, it has no
@@ -23,6 +24,14 @@ pub fn random_sketch(edit rng: random.Rng, buckets: Int, plain: Bool = false) ->
   for _ in names { sites.push(random_site(edit rng, buckets)) }
   declared = rng.sample(List.filled_by(names.size, at => Int(at)), 5)
   Sketch { buckets, sites, declared, top: random_node(edit rng, declared, 3, plain) }
+}
+
+// Makes a plan with many clusters, so that most of its rules have theirs to themselves.
+pub fn random_fleet(edit rng: random.Rng, buckets: Int) -> Sketch {
+  declared = List.filled_by(100, at => Int(at))
+  var sites = List<Site>()
+  for _ in declared { sites.push(random_site(edit rng, buckets)) }
+  Sketch { buckets, sites, declared, top: random_node(edit rng, declared, 4, false) }
 }
 
 // What an engineer may do to a plan between two runs.
@@ -129,14 +138,14 @@ fn make_percentages(edit parts: List<Part>) {
 
 pub fn Sketch.source(self) -> Text {
   var text = "buckets {@buckets}\n"
-  for at in @declared { text.add("cluster {names[at]} {@sites[at].options}\n") }
+  for at in @declared { text.add("cluster {name_of(at)} {@sites[at].options}\n") }
   text + @top.source(0)
 }
 
 fn Node.source(self, depth: Int) -> Text {
   indent = "  ".repeat(depth + 1)
   match self {
-    :site(at) => "{names[at]}\n"
+    :site(at) => "{name_of(at)}\n"
     :fallback(nodes) => "fallback\n" + nodes.map(node => indent + node.source(depth + 1)).join("")
     :split(parts) => {
       var text = "split\n"
@@ -151,12 +160,20 @@ fn Node.source(self, depth: Int) -> Text {
   }
 }
 
-pub fn Node.mentions(self, site: Int) -> Bool {
-  match self {
-    :site(at) => at == site
-    :fallback(nodes) => nodes.any(node => node.mentions(site))
-    :split(parts) => parts.any(part => part.node.mentions(site))
+// This rule, and all that are inside it.
+pub fn Node.rules(self) -> List<Node> {
+  inside: List<Node> = match self {
+    :site(_) => []
+    :fallback(nodes) => nodes.flat_map(node => node.rules())
+    :split(parts) => parts.flat_map(part => part.node.rules())
   }
+
+  [self] + inside
+}
+
+// The sites that this rule sends to, with an item for each line that does.
+pub fn Node.sites(self) -> List<Int> {
+  @rules().filter_map(rule => if rule is :site(at) { at } else { none })
 }
 
 const tiny = 1e-10
