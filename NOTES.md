@@ -15,7 +15,7 @@ SPEC.md is a short brief. These are the answers that the program gives, and the 
 3. No cluster gets more than its cap, not even by rounding.
 4. A plan that can't fit is refused, and my table stays as it was.
 5. Only as many buckets change owner as the new counts require.
-6. Each cluster gets the exact share that my rules give it, rounded up or down to a whole bucket.
+6. Each cluster gets the exact share that my rules give it, rounded up or down to a whole bucket. So does each region or sliver as a whole.
 7. My table is never half written, and a dry run never touches it.
 
 ## Other rules

@@ -72,7 +72,7 @@ A plan has its `buckets` and `cluster` lines, and then one rule. A rule's branch
 
 When a branch is full or drained, the split's other branches share its traffic by their weights. When none but slivers can take more, the split is full, and the rule above it sends the rest elsewhere. If the top rule is full before all the traffic is placed, the plan is refused. Traffic flows down all of a split's branches at once, so branches that share a cluster fill it in proportion to what they send.
 
-Each exact share is rounded down, and the spare buckets go to the largest remainders. A tie goes to a cluster that already has the extra bucket, and then to the one that's declared first.
+Each exact share is rounded down, and the spare buckets go to the largest remainders. A tie goes to a cluster that already has the extra bucket, and then to the one that's declared first. A cluster is passed over if its spare would leave a split, a fallback or a branch a whole bucket away from its own exact share. So an even split between two regions stays even, however many clusters they have.
 
 ## Exit codes
 | Code | Meaning |
@@ -105,6 +105,7 @@ It's also proved that adding, subtracting, multiplying, dividing and rounding fr
 **Only tested:**
 - The exact shares, and that a plan which fits isn't refused. They're compared with a model that sends traffic drop by drop, on random plans that use the whole language, and whose clusters join, leave and change places between runs.
 - That a plan's caps, drains and rules are parsed as they were written.
+- That a region or a sliver, as a whole, is less than a bucket from its share.
 - Who gets the spare buckets, and which buckets a cluster keeps.
 - The report, whose counts and moves are compared with the saved tables.
 - That a run doesn't panic or loop forever.

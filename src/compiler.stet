@@ -7,6 +7,7 @@ import ./flow { Flow }
 import ./plan { Cluster, Plan }
 import ./promises
 import ./rounding
+import ./spares { Spares }
 
 // `counts` and the table's names follow the plan's list of clusters.
 pub data Compiled { flow: Flow, counts: List<Size>, next: BucketTable }
@@ -47,7 +48,9 @@ pub fn compile(input: Plan, previous: BucketTable?) -> Compiled {
 
   poured = flow.pour(input)
   before = previous_owners(input, previous)
-  counts = rounding.round_shares(poured.shares, count_held(input, before), input.buckets)
+  var spares = Spares(input, poured.carried(input), poured.shares)
+  held = count_held(input, before)
+  counts = rounding.round_shares(poured.shares, held, input.buckets, id => spares.send_one(id))
 
   next = BucketTable { names: input.cluster_names(), owners: assignment.assign(before, counts) }
   proof counts_by_name(input, next.owners, next.by_bucket(), counts)

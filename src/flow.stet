@@ -102,6 +102,17 @@ fn end_of_round(tanks: [Tank], total: Fraction) -> Fraction {
   end
 }
 
+// How many buckets each rule carried.
+pub fn Flow.carried(self, input: Plan) -> List<Fraction> {
+  var amounts = @routes.map(route => route.delivered.reading(Fraction(input.buckets)))
+  for id, rule in reverse input.rules {
+    if rule.action is :send(_) { continue }
+    amounts[id] = fraction.sum(rule.branch_rules().map(branch => amounts[branch]))
+  }
+
+  amounts
+}
+
 // How many buckets each rule would carry if no cluster were capped or drained.
 pub fn as_written(input: Plan) -> List<Fraction> {
   rates = rule_rates(input, List.filled(input.rules.size, true))

@@ -44,6 +44,15 @@ pub fn buckets_text(count: Int) -> Text {
 // `name` is the cluster's for a rule that sends to one, and otherwise an optional label.
 pub data Rule { line: Int, name: Text?, action: Action }
 
+// The rules that are directly below this one.
+pub fn Rule.branch_rules(self) -> List<Size> {
+  match @action {
+    :send(_) => []
+    :split(branches) => branches.map(branch => branch.rule)
+    :fallback(choices) => choices
+  }
+}
+
 pub type Action =
   | send(cluster: Size)
   | split(branches: List<Branch>)

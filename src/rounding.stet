@@ -2,7 +2,13 @@
 import ./fraction { Fraction }
 
 // `shares` add up to `total`, and `held` says how many buckets each cluster has now.
-pub fn round_shares(shares: [Fraction], held: [Size], total: Size) -> List<Size> {
+// `send_spare` finds a spare bucket for a cluster, or returns false if it has to be passed over.
+pub fn round_shares(
+  shares: [Fraction],
+  held: [Size],
+  total: Size,
+  send_spare: fn(Size) -> Bool,
+) -> List<Size> {
   require held.size == shares.size
 
   // No bucket is lost or made up, and a share only goes to a whole number next to it.
@@ -16,13 +22,16 @@ pub fn round_shares(shares: [Fraction], held: [Size], total: Size) -> List<Size>
   for cluster in by_priority(shares, held) {
     invariant every each, count in counts { floors[each] <= count <= ceilings[each] }
 
-    if spare > 0 and counts[cluster] < ceilings[cluster] {
+    if spare > 0 and counts[cluster] < ceilings[cluster] and send_spare(cluster) {
       counts[cluster] += 1
       spare -= 1
     }
   }
 
-  if spare != 0 { panic("the shares add up to the total") }
+  if spare != 0 {
+    panic("the shares add up to the total, and every spare bucket is sent")
+  }
+
   counts
 }
 

@@ -2,20 +2,24 @@ fn shares_of(total: Size, weights: [Size]) -> List<Fraction> {
   weights.map(weight => Fraction(total * weight).over(Fraction(weights.sum())))
 }
 
+fn round_freely(shares: [Fraction], held: [Size], total: Size) -> List<Size> {
+  round_shares(shares, held, total, _ => true)
+}
+
 test "the largest remainders get the spare buckets, whoever holds them now" {
   // The shares are 1.4, 2.7 and 5.9.
-  expect round_shares(shares_of(10, [14, 27, 59]), [10, 0, 0], 10) == [1, 3, 6]
+  expect round_freely(shares_of(10, [14, 27, 59]), [10, 0, 0], 10) == [1, 3, 6]
 }
 
 test "a tie goes to the cluster that has the bucket, and then to the first" {
   thirds = shares_of(10, [1, 1, 1])
-  expect round_shares(thirds, [3, 3, 4], 10) == [3, 3, 4]
-  expect round_shares(thirds, [3, 0, 3], 10) == [4, 3, 3]
-  expect round_shares(thirds, [0, 1, 9], 10) == [3, 3, 4]
+  expect round_freely(thirds, [3, 3, 4], 10) == [3, 3, 4]
+  expect round_freely(thirds, [3, 0, 3], 10) == [4, 3, 3]
+  expect round_freely(thirds, [0, 1, 9], 10) == [3, 3, 4]
 }
 
 test "a whole share is never rounded up" {
-  expect round_shares(shares_of(3, [0, 4, 1, 1]), [1, 0, 0, 0], 3) == [0, 2, 1, 0]
+  expect round_freely(shares_of(3, [0, 4, 1, 1]), [1, 0, 0, 0], 3) == [0, 2, 1, 0]
 }
 
 test "nobody who is rounded down has a larger remainder than somebody who is rounded up" (
@@ -25,7 +29,7 @@ test "nobody who is rounded down has a larger remainder than somebody who is rou
   weights = clusters.map(((weight, _)) => Size(weight))
   whole = weights.sum()
   if whole == 0 { return }
-  counts = round_shares(shares_of(total, weights), clusters.map(((_, held)) => Size(held)), total)
+  counts = round_freely(shares_of(total, weights), clusters.map(((_, held)) => Size(held)), total)
 
   // These are in units of 1/whole of a bucket.
   errors = List.filled_by(counts.size, at => counts[at] * whole - total * weights[at])

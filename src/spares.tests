@@ -1,0 +1,71 @@
+import random
+import ./compiler
+import ./flow
+import ./model
+import ./plan_file
+
+fn counts_for(buckets: Int, rules: Str) -> List<Size> {
+  text = "buckets {buckets}\ncluster a\ncluster b\ncluster c\ncluster d\n{rules}"
+  compiler.compile(plan_file.parse(text), none).counts
+}
+
+test "a spare bucket passes over a cluster whose region has had its share" {
+  expect counts_for(10, "split\n 1 split\n  1 a\n  1 b\n 1 split\n  1 c\n  1 d") == [3, 2, 3, 2]
+}
+
+test "a shared cluster takes its bucket from the other region, to make room for a neighbor" {
+  // The shares are 0.8, 0.6, 0.3 and 0.3.
+  rules = "split\n 1 split\n  4 a\n  6 b\n 1 split\n  4 a\n  3 c\n  3 d"
+  expect counts_for(2, rules) == [1, 1, 0, 0]
+}
+
+// Returns the clusters' counts, for every way of rounding the rules in which they still add up.
+fn every_rounding(input: Plan, carried: [Fraction], id: Size) -> List<List<Int>> {
+  size = input.clusters.size
+  (low, high) = (carried[id].floor(), carried[id].ceiling())
+  if input.rules[id].action is :send(cluster) {
+    return [low, high][..].map(count => List.filled_by(size, at => count * Int(at == cluster)))
+  }
+
+  var ways: List<List<Int>> = [List.filled(size, 0)]
+  for branch in input.rules[id].branch_rules() {
+    extras = every_rounding(input, carried, branch)
+    sums =
+      ways.flat_map(way => extras.map(extra => List.filled_by(size, at => way[at] + extra[at])))
+    ways = Set.of(sums).keys()
+  }
+
+  ways.filter(way => low <= way.sum() <= high)
+}
+
+test "the counts are the nearest that keep every rule and cluster within a bucket" (seed: u64) {
+  var rng = random.new(seed)
+  for buckets in [2, 7, 30] {
+    input = plan_file.parse(model.random_sketch(edit rng, buckets).source())
+    compiled = compiler.compile(input, none) catch flow.DoesNotFit(_) { continue }
+    shares = compiled.flow.shares
+    ways = every_rounding(input, compiled.flow.carried(input), 0)
+      .filter(way => is_each_near(shares, way))
+    counts = compiled.counts.map(count => Int(count))
+    expect ways.has(counts)
+    expect not ways.any(way => shortfall(shares, way).is_below(shortfall(shares, counts)))
+  }
+}
+
+fn is_each_near(shares: [Fraction], counts: [Int]) -> Bool {
+  for at, share in shares {
+    if not (share.floor() <= counts[at] <= share.ceiling()) { return false }
+  }
+
+  true
+}
+
+// What the clusters that are rounded down lose, in all.
+fn shortfall(shares: [Fraction], counts: [Int]) -> Fraction {
+  var lost = Fraction(0)
+  for at, share in shares {
+    if counts[at] == share.floor() { lost = lost.plus(share.minus(Fraction(share.floor()))) }
+  }
+
+  lost
+}
