@@ -1,5 +1,6 @@
 // These tests run the real main on a simulated machine.
 import random
+import sim
 import ./model
 import server/scenarios {
   CommandResult, check_all_or_nothing, check_concurrent, read_file, run_command, start_command,
@@ -149,6 +150,30 @@ test "two commands at once act as if one ran after the other" (
   second: Concurrent,
 ) with scenarios {
   with_tool(() => check_concurrent(first.arguments, second.arguments))
+}
+
+// Pauses a run before one of its file operations. Meanwhile the plan is changed, and run again.
+// Returns the table that's left, or none if the first run ended before that operation.
+fn table_after_overlap(operation: Int, new_plan: Str) -> Text? {
+  write_file("plan", halves())
+  (first, second) = sim.pause_at_file_operation(
+    operation,
+    1m,
+    () => run_command("plan table"),
+    _ => {
+      write_file("plan", new_plan)
+      run_command("plan table")
+    },
+  )
+
+  expect first.exit_code == 0 and (try second).exit_code == 0
+  read_file("table")
+}
+
+test "a run that was started earlier doesn't undo a drain" with scenarios {
+  with_tool(() => {
+    expect table_after_overlap(5, halves(b: "drained")) == "0 a\n1 a\n2 a\n3 a\n"
+  })
 }
 
 test "whatever fails, the table is the old one or the new one" with scenarios {
