@@ -116,6 +116,9 @@ fn run(options: Options) -> Text {
     // What's saved keeps the rules, and its moves are counted from what the file holds.
     claim if succeeds { promises.may_replace(input, contents, result) }
 
+    // The plan is read in this run's turn, so it's no older than the one that made the table.
+    claim before build(_, _, _) { read_plan returned _ }
+
     output = build(input, file, contents)
     account = output.report
     output.table_text.into_bytes()

@@ -176,6 +176,17 @@ test "a run that was started earlier doesn't undo a drain" with scenarios {
   })
 }
 
+test "however two runs overlap, the table follows the plan as it was last run" with scenarios {
+  with_tool(() => {
+    operation = each(1..=50)
+    left = table_after_overlap(operation, halves(a: each("drained", "cap 1 bucket")))
+    if operation == 50 { expect left is none }  // So no operation was left out.
+    if left is not none {
+      expect run_command("plan table --dry-run").stdout.contains("No bucket changes owner.")
+    }
+  })
+}
+
 test "whatever fails, the table is the old one or the new one" with scenarios {
   with_tool(() => check_all_or_nothing(each("even table", "even new")))
 }
