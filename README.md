@@ -7,7 +7,7 @@ Build it with `stet build`, which writes tmp/main. Put that on your PATH as `spl
     splits PLAN TABLE              # replaces TABLE, or creates it
     splits PLAN TABLE --dry-run    # prints the same report, and writes nothing
 
-TABLE has a line such as `17 us-east` for each bucket, in order from 0. It's replaced in one step, and runs on the same table take turns.
+TABLE has a line such as `17 us-east` for each bucket, in order from 0. It's replaced in one step, and runs on the same table take turns. Each uses PLAN as it is when its turn comes, unless it's a pipe.
 
 ## An example
 This is examples/world.plan:

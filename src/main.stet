@@ -45,17 +45,17 @@ table Problem | exit_code: u8 {
 
 type Failure { problem: Problem, message: Text }
 
-fn bad_file(file: cli.File, mistake: source.Mistake) -> Failure {
+fn bad_file(file: Path, mistake: source.Mistake) -> Failure {
   place = if mistake.line is some(line) { "{file}:{line}" } else { "{file}" }
   Failure { problem: :bad_file, message: "{place}: {mistake.message}" }
 }
 
-fn decode(file: cli.File, contents: [u8]) -> Str {
+fn decode(file: Path, contents: [u8]) -> Str {
   contents.utf8() else fail bad_file(file, source.Mistake { line: none, message: "it isn't UTF-8" })
 }
 
-fn read_plan(file: cli.File) -> Plan {
-  contents = io.read(file.path())
+fn read_plan(file: Path) -> Plan {
+  contents = io.read(file)
   plan_file.parse(decode(file, contents)) catch source.Mistake(e) { fail bad_file(file, e) }
 }
 
@@ -67,7 +67,7 @@ fn wrong_size(found: Size, planned: Size) -> source.Mistake {
 data Output { table_text: Text, report: Text }
 
 // `contents` is what the table's file holds, or none if it doesn't exist.
-fn build(input: Plan, file: cli.File, contents: [u8]?) -> Output {
+fn build(input: Plan, file: Path, contents: [u8]?) -> Output {
   claim if succeeds { promises.may_replace(input, contents, result.table_text) }
 
   previous = contents.map(
@@ -100,25 +100,30 @@ fn run(options: Options) -> Text {
   // The table is built for the plan that was read.
   claim before build(input, _, _) { last read_plan returned read and identical(read, input) }
 
-  input = read_plan(options.plan_file)
-  file = options.table_file
+  plan_path = options.plan_file.path()
+  var input = read_plan(plan_path)
+  file = options.table_file.path()
   if options.is_dry_run {
-    contents = io.read(file.path()) catch io.Error { reason: :missing, .. } {
+    contents = io.read(file) catch io.Error { reason: :missing, .. } {
       return build(input, file, none).report
     }
 
     return build(input, file, contents).report
   }
 
+  // A pipe can only be read once, and waiting for it in a turn would hold up other runs.
+  is_plain_file = io.stat(plan_path)?.kind is some(:file)
+
   // Runs take turns here, so each one's moves are counted from the table that it replaces.
   var account = ""
-  io.update(file.path(), contents => {
+  io.update(file, contents => {
     // What's saved keeps the rules, and its moves are counted from what the file holds.
     claim if succeeds { promises.may_replace(input, contents, result) }
 
-    // The plan is read in this run's turn, so it's no older than the one that made the table.
-    claim before build(_, _, _) { read_plan returned _ }
+    // A file is read again in this run's turn, so it's no older than the plan that made the table.
+    claim before build(_, _, _) { not is_plain_file or read_plan returned _ }
 
+    if is_plain_file { input = read_plan(plan_path) }
     output = build(input, file, contents)
     account = output.report
     output.table_text.into_bytes()

@@ -158,7 +158,7 @@ fn table_after_overlap(operation: Int, new_plan: Str) -> Text? {
   write_file("plan", halves())
   (first, second) = sim.pause_at_file_operation(
     operation,
-    1m,
+    5s,  // After 30s, a file operation gives up.
     () => run_command("plan table"),
     _ => {
       write_file("plan", new_plan)
@@ -166,7 +166,8 @@ fn table_after_overlap(operation: Int, new_plan: Str) -> Text? {
     },
   )
 
-  expect first.exit_code == 0 and (try second).exit_code == 0
+  later = try second
+  expect first.exit_code == 0 and later.exit_code == 0
   read_file("table")
 }
 

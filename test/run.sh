@@ -33,6 +33,12 @@ expect_exit 0 plan live/table
 printf '0 b\n1 b\n2 b\n' | diff - live/table
 [ "$(ls -A live)" = table ]
 
+write_plan '' drained
+cat plan | expect_exit 0 /dev/stdin piped
+expect_exit 0 /dev/stdin redirected < plan
+printf '0 a\n1 a\n2 a\n' | diff - piped
+diff piped redirected
+
 expect_exit 2 missing live/table
 expect_exit 2 plan missing/table
 expect_exit 2 plan live
