@@ -48,7 +48,7 @@ pub fn compile(input: Plan, previous: BucketTable?) -> Compiled {
 
   poured = flow.pour(input)
   before = previous_owners(input, previous)
-  var spares = Spares(input, poured.carried(input), poured.shares)
+  var spares = Spares(input, poured.carried, poured.shares)
   held = count_held(input, before)
   counts = rounding.round_shares(poured.shares, held, input.buckets, id => spares.send_one(id))
 

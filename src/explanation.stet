@@ -1,7 +1,7 @@
 // Says why each cluster has its share: the routes that reach it, the spill, its cap and the
 // rounding.
 import ./compiler { Compiled }
-import ./flow { DoesNotFit, Route }
+import ./flow { DoesNotFit, Flow, Route }
 import ./fraction { Fraction }
 import ./plan { Branch, Cluster, Plan, Rule }
 
@@ -12,7 +12,7 @@ pub fn of_shares(input: Plan, compiled: Compiled) -> Text {
   var by_cluster = List<Text>.filled(input.clusters.size, "")
   for id, rule in input.rules {
     :send(cluster) = rule.action else continue
-    by_cluster[cluster].add(describe_route(input, links, compiled.flow.routes, id, planned[id]))
+    by_cluster[cluster].add(describe_route(input, links, compiled.flow, id, planned[id]))
   }
 
   var paragraphs = List<Text>()
@@ -92,20 +92,14 @@ fn portion(branch: Branch, total: Fraction) -> Text {
   if branch.is_sliver { "a {part} sliver" } else { part }
 }
 
-fn describe_route(
-  input: Plan,
-  links: [Link?],
-  routes: [Route],
-  id: Size,
-  planned: Fraction,
-) -> Text {
+fn describe_route(input: Plan, links: [Link?], poured: Flow, id: Size, planned: Fraction) -> Text {
   var path = List<Link>(), at = id
   while links[at] is some(link) {
     path.push(link)
     at = link.parent
   }
 
-  delivered = routes[id].delivered.reading(Fraction(input.buckets))
+  delivered = poured.carried[id]
   var text = "  Line {input.rules[id].line} sends it {input.percent(delivered)}"
   if delivered != planned {
     text.add(" ({input.percent(planned)} without caps and drains)")
@@ -116,7 +110,7 @@ fn describe_route(
     text.add("    by way of {path.reversed().map(link => link.step).join(" > ")}\n")
   }
 
-  sources = spill_sources(input, routes, id, path)
+  sources = spill_sources(input, poured.routes, id, path)
   if not sources.is_empty() {
     text.add("    with spill from {list_some(input, sources)}\n")
   }

@@ -8,16 +8,13 @@
 import ./fraction { Fraction }
 import ./meter { Meter }
 import ./plan { Branch, Plan }
+import ./tally { Tally }
 
-// `shares` has an item for each cluster, and `routes` for each rule.
-pub data Flow { shares: List<Fraction>, routes: List<Route> }
+// `shares` has an item for each cluster, and `carried` and `routes` for each rule.
+pub data Flow { shares: List<Fraction>, carried: List<Fraction>, routes: List<Route> }
 
-// What became of one rule. A round lasts until the next cluster fills.
-pub data Route {
-  delivered: Meter = Meter(),  // This only runs for a rule that sends to a cluster.
-  rounds_open: Size = 0,
-  last_round_used: Size? = none,
-}
+// When one rule was open and used. A round lasts until the next cluster fills.
+pub data Route { rounds_open: Size = 0, last_round_used: Size? = none }
 
 // The top rule closed when the clusters only had these shares.
 pub data DoesNotFit { shares: List<Fraction> }
@@ -50,6 +47,7 @@ pub fn pour(input: Plan) -> Flow {
   total = Fraction(input.buckets)
   var tanks = input.clusters.map(cluster => empty_tank(cluster.limit(input.buckets)))
   var routes = List.filled(input.rules.size, Route {}), poured = Fraction(0), round: Size = 0
+  var tally = Tally(input)
   spec limits = tanks.map(tank => tank.limit)
   while poured != total {
     // A round never goes past the moment when a cluster is full.
@@ -59,11 +57,10 @@ pub fn pour(input: Plan) -> Flow {
     if not is_open[0] { fail DoesNotFit { shares: levels(tanks, poured) } }
 
     rates = rule_rates(input, is_open)
-    for id, rule in input.rules {
-      edit route = routes[id]
+    tally.record(input, is_open, rates, poured)
+    for id, edit route in routes {
       if is_open[id] { route.rounds_open += 1 }
       if not rates[id].is_zero() { route.last_round_used = round }
-      if rule.action is :send(_) { _ = route.delivered.set_rate(rates[id], poured) }
     }
 
     for cluster, rate in cluster_rates(input, rates) { tanks[cluster].set_rate(rate, poured) }
@@ -76,7 +73,7 @@ pub fn pour(input: Plan) -> Flow {
     round += 1
   }
 
-  Flow { shares: levels(tanks, total), routes }
+  Flow { shares: levels(tanks, total), carried: tally.finish(input), routes }
 }
 
 fn empty_tank(limit: Size) -> Tank { Tank { limit, has_room: limit > 0 } }
@@ -100,17 +97,6 @@ fn end_of_round(tanks: [Tank], total: Fraction) -> Fraction {
   }
 
   end
-}
-
-// How many buckets each rule carried.
-pub fn Flow.carried(self, input: Plan) -> List<Fraction> {
-  var amounts = @routes.map(route => route.delivered.reading(Fraction(input.buckets)))
-  for id, rule in reverse input.rules {
-    if rule.action is :send(_) { continue }
-    amounts[id] = fraction.sum(rule.branch_rules().map(branch => amounts[branch]))
-  }
-
-  amounts
 }
 
 // How many buckets each rule would carry if no cluster were capped or drained.

@@ -100,10 +100,27 @@ test "the routes to a cluster add up to its share" (seed: u64) {
   var totals = List.filled(sketch.declared.size, Fraction(0))
   for id, rule in plan_file.parse(sketch.source()).rules {
     :send(at) = rule.action else continue
-    totals[at] = totals[at].plus(flow.routes[id].delivered.reading(Fraction(60)))
+    totals[at] = totals[at].plus(flow.carried[id])
   }
 
   expect totals == flow.shares
+}
+
+test "a rule carries what its branches do, and a sliver no more than its part" (seed: u64) {
+  var rng = random.new(seed)
+  sketch = model.random_fleet(edit rng, 60)
+  carried = pour_sketch(sketch)?.carried else return
+  expect carried[0] == Fraction(60)
+  for id, rule in plan_file.parse(sketch.source()).rules {
+    if rule.action is :send(_) { continue }
+    expect fraction.sum(rule.branch_rules().map(branch => carried[branch])) == carried[id]
+
+    :split(branches) = rule.action else continue
+    per_weight = carried[id].over(plan.total_weight(branches))
+    for sliver in branches.filter(branch => branch.is_sliver) {
+      expect not per_weight.times(sliver.weight).is_below(carried[sliver.rule])
+    }
+  }
 }
 
 test "without slivers, a plan is only refused if its clusters lack the room" (seed: u64) {

@@ -76,15 +76,48 @@ fn divide(dividend: Nat, divisor: Nat) -> big.NatDivision {
   dividend.div_rem(divisor) else panic("a divisor isn't zero")
 }
 
+// Two numbers, as their greatest common divisor and what's left of each.
+data Factored { common: Nat, first: Nat, second: Nat }
+
+// This is most of the program's work. It's quick if either number is short, or if nearly all of
+// them is common. So the arithmetic below cancels before it multiplies.
+fn factor(first: Nat, second: Nat) -> Factored {
+  claim result.common.value() > 0
+  claim first.value() == result.first.value() * result.common.value()
+  claim second.value() == result.second.value() * result.common.value()
+
+  common = first.gcd(second)
+  if common.to_u64() == 1 {
+    return Factored { common, first: copy first, second: copy second }
+  }
+
+  (x, y) = (divide(first, common), divide(second, common))
+
+  // The library's gcd isn't proved, so this is what shows that the values are kept.
+  if not (x.remainder.is_zero() and y.remainder.is_zero()) { panic("a gcd divides both") }
+  Factored { common, first: x.quotient, second: y.quotient }
+}
+
 fn reduced(numerator: Nat, denominator: Nat) -> Fraction {
   claim result.is_ratio(numerator.value(), denominator.value())
 
-  common = numerator.gcd(denominator)
-  (top, bottom) = (divide(numerator, common), divide(denominator, common))
+  parts = factor(numerator, denominator)
+  Fraction { numerator: parts.first, denominator: parts.second }
+}
 
-  // The library's gcd isn't proved, so this is what shows that the value is kept.
-  if not (top.remainder.is_zero() and bottom.remainder.is_zero()) { panic("a gcd divides both") }
-  Fraction { numerator: top.quotient, denominator: bottom.quotient }
+// Divides the numerator of a sum or a difference by the least common multiple of its terms'
+// denominators. The terms were in lowest terms, so only what those have in common can cancel.
+fn over_both(numerator: Nat, bottoms: Factored) -> Fraction {
+  claim result.is_ratio(
+    numerator.value(),
+    bottoms.common.value() * bottoms.first.value() * bottoms.second.value(),
+  )
+
+  part = reduced(numerator, bottoms.common)
+  Fraction {
+    numerator: part.numerator,
+    denominator: part.denominator.mul(bottoms.first).mul(bottoms.second),
+  }
 }
 
 pub fn Fraction.is_zero(self) -> Bool {
@@ -105,8 +138,8 @@ pub fn Fraction.plus(self, other: Fraction) -> Fraction {
   claim result.is_sum(self, other)
 
   if @is_zero() { return other }
-  added = @numerator.mul(other.denominator).add(other.numerator.mul(@denominator))
-  reduced(added, @denominator.mul(other.denominator))
+  bottoms = factor(@denominator, other.denominator)
+  over_both(@numerator.mul(bottoms.second).add(other.numerator.mul(bottoms.first)), bottoms)
 }
 
 pub fn sum(terms: [Fraction]) -> Fraction {
@@ -118,15 +151,20 @@ pub fn sum(terms: [Fraction]) -> Fraction {
 pub fn Fraction.minus(self, other: Fraction) -> Fraction {
   claim result.is_difference(self, other)
 
-  difference = @numerator.mul(other.denominator).checked_sub(other.numerator.mul(@denominator))
+  bottoms = factor(@denominator, other.denominator)
+  difference = @numerator.mul(bottoms.second).checked_sub(other.numerator.mul(bottoms.first))
     else panic("a fraction isn't negative")
-  reduced(difference, @denominator.mul(other.denominator))
+  over_both(difference, bottoms)
 }
 
 pub fn Fraction.times(self, other: Fraction) -> Fraction {
   claim result.is_product(self, other)
 
-  reduced(@numerator.mul(other.numerator), @denominator.mul(other.denominator))
+  (x, y) = (reduced(@numerator, other.denominator), reduced(other.numerator, @denominator))
+  Fraction {
+    numerator: x.numerator.mul(y.numerator),
+    denominator: x.denominator.mul(y.denominator),
+  }
 }
 
 pub fn Fraction.over(self, other: Fraction) -> Fraction {

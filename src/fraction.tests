@@ -16,6 +16,22 @@ test "arithmetic agrees with whole numbers" (a: u16, b: Positive, c: u16, d: Pos
   expect x.is_whole() == (a % b == 0)
 }
 
+type Small = Int where 1 <= it <= 60
+
+fn in_lowest_terms(top: Int, bottom: Int) -> Text {
+  common = top.gcd(bottom)
+  "{top / common}/{bottom / common}".trim_suffix("/1")
+}
+
+test "every answer is in lowest terms" (a: u8, b: Small, c: Small, d: Small) {
+  (x, y) = (ratio(a, b), ratio(c, d))
+  expect "{x.plus(y)}" == in_lowest_terms(a * d + c * b, b * d)
+  expect "{x.plus(y).minus(y)}" == in_lowest_terms(a, b)
+  expect "{x.times(y)}" == in_lowest_terms(a * c, b * d)
+  expect "{x.over(y)}" == in_lowest_terms(a * d, b * c)
+  expect "{x.minus(x)}" == "0"
+}
+
 test "a denominator can outgrow an Int" {
   var tiny = Fraction(1)
   for _ in 0..50 { tiny = tiny.over(Fraction(10)) }

@@ -44,8 +44,7 @@ test "the counts are the nearest that keep every rule and cluster within a bucke
     input = plan_file.parse(model.random_sketch(edit rng, buckets).source())
     compiled = compiler.compile(input, none) catch flow.DoesNotFit(_) { continue }
     shares = compiled.flow.shares
-    ways = every_rounding(input, compiled.flow.carried(input), 0)
-      .filter(way => is_each_near(shares, way))
+    ways = every_rounding(input, compiled.flow.carried, 0).filter(way => is_each_near(shares, way))
     counts = compiled.counts.map(count => Int(count))
     expect ways.has(counts)
     expect not ways.any(way => shortfall(shares, way).is_below(shortfall(shares, counts)))
