@@ -4,8 +4,9 @@ import ./flow
 import ./model
 import ./plan_file
 
-fn counts_for(buckets: Int, rules: Str) -> List<Size> {
-  text = "buckets {buckets}\ncluster a\ncluster b\ncluster c\ncluster d\n{rules}"
+fn counts_for(buckets: Int, rules: Str, names: Str = "a b c d") -> List<Size> {
+  clusters = names.words().map(name => "cluster {name}\n").join("")
+  text = "buckets {buckets}\n{clusters}{rules}"
   compiler.compile(plan_file.parse(text), none).counts
 }
 
@@ -17,6 +18,16 @@ test "a shared cluster takes its bucket from the other region, to make room for 
   // The shares are 0.8, 0.6, 0.3 and 0.3.
   rules = "split\n 1 split\n  4 a\n  6 b\n 1 split\n  4 a\n  3 c\n  3 d"
   expect counts_for(2, rules) == [1, 1, 0, 0]
+}
+
+test "a region whose share is whole gets no spare bucket from outside" {
+  rules = "split\n 4 split\n  1 a\n  1 b\n  1 c\n 1 d\n 1 e"
+  expect counts_for(3, rules, "a b c d e") == [1, 1, 0, 1, 0]
+}
+
+test "a bucket that's made of parts from two regions counts toward one of them" {
+  regions = " 1 split\n  1 a\n  1 b\n 1 split\n  1 a\n  1 c\n 1 split\n  1 d\n  1 e\n  1 f"
+  expect counts_for(3, "split\n{regions}", "a b c d e f") == [1, 1, 0, 1, 0, 0]
 }
 
 // Returns the clusters' counts, for every way of rounding the rules in which they still add up.
