@@ -7,6 +7,10 @@ SPEC.md is a short brief. These are the answers that the program gives, and the 
 - **May a trial cluster grow when its neighbors fail?** Not if its branch is marked `sliver`, or it has a cap. An unmarked 1% branch is an ordinary one, and may end up with everything.
 - **Does a sliver keep its size when the rest of its split is full?** No. It's a part of what the split really carries, so it shrinks with the split, and gets nothing if the others are all drained. A plan can therefore be refused while a sliver's cluster has room.
 - **May rounding be bent to move fewer buckets?** Only in a tie. The counts follow the plan, and the moves follow the counts.
+- **Which comes first in rounding, a region or its clusters?** Both stay within a bucket of their shares, so a cluster with a large remainder may be passed over. Rounding the clusters alone is easier to check by hand, but can turn an even split into 60/40.
+- **May a sliver be rounded up to make a plan fit?** No. With 1,024 buckets, `99% prod` at `cap 99%` beside `sliver 1% trial` is refused, since the cap allows 1,013 and the sliver doesn't take the rest. A table of 1,013 and 11 would keep every rule below.
+- **May a label be a cluster's name?** Yes. So `fallback us-east`, with only `overflow` below it, sends nothing to us-east, and the only sign is "No rule sends to it" in the report. Refusing it would catch that slip, but also plans that name a region after its main cluster.
+- **Is there a largest plan?** None is set. A few extra zeros in `buckets` run a first table out of memory, and hundreds of full, shared clusters take minutes, as README.md shows.
 - **May the number of buckets change?** No. A balancer would then hash nearly every visitor to another bucket, so a plan whose size differs from the previous table's is an error.
 
 ## Rules that must always hold
@@ -24,6 +28,7 @@ SPEC.md is a short brief. These are the answers that the program gives, and the 
 - Clusters are matched by name, with case. Renaming one moves all its buckets.
 - A share of less than a bucket may be rounded to none, and a sliver may be rounded up by less than a bucket. Only a cap is never passed.
 - A file that isn't a table of the plan's size, even an empty one, is never overwritten.
+- A dry run doesn't check that the table could be written, or that its folder exists.
 - Comments and blank lines in a table are ignored, and aren't kept.
 - A cluster that no rule names is allowed, and gets nothing. A rule that names an undeclared cluster is an error.
 - `buckets`, `cluster`, `fallback`, `sliver` and `split` can't name a cluster.

@@ -68,7 +68,7 @@ A plan has its `buckets` and `cluster` lines, and then one rule. A rule's branch
 | `NAME` | Sends traffic to that cluster. |
 | `split [LABEL]` | Divides traffic among its branches. Each begins with a percentage, and they add up to 100%, or else each begins with a plain weight. A branch of 0 is switched off. |
 | `fallback [LABEL]` | Sends traffic to the first of its branches that can take it. |
-| `sliver 1% …` | A split's branch that never gets more than its own part of what the split carries. Use it for a trial, since an ordinary branch grows when its neighbors fail. |
+| `sliver 1% …` | A split's branch that never gets more than its own part of what the split carries, apart from rounding up to a whole bucket. Use it for a trial, since an ordinary branch grows when its neighbors fail. |
 
 When a branch is full or drained, the split's other branches share its traffic by their weights. When none but slivers can take more, the split is full, and the rule above it sends the rest elsewhere. If the top rule is full before all the traffic is placed, the plan is refused. Traffic flows down all of a split's branches at once, so branches that share a cluster fill it in proportion to what they send.
 
@@ -81,6 +81,7 @@ Each exact share is rounded down, and the spare buckets go to the largest remain
 | 1 | The plan doesn't fit. Nothing was written. |
 | 2 | The arguments, the plan or the previous table are wrong, or a file couldn't be read or written. |
 | 3 | The report couldn't be printed. Unless it was a dry run, the table was saved. |
+| 102 | Memory ran out. The table is the old one or the new one. |
 
 ## What's proved, and what isn't
 The proofs start from the plan as it was parsed, and from the bytes of the previous table. They end at the bytes that are written. src/promises.stet states the rules.
@@ -100,15 +101,26 @@ It's also proved that adding, subtracting, multiplying, dividing and rounding fr
 
 **Checked on every run,** before anything is written. The proofs rely on these checks, and a run that failed one would stop with a panic:
 - The counts add up to the size of the table.
-- Reducing a fraction keeps its value.
+- Canceling a common factor keeps a fraction's value.
 
 **Only tested:**
 - The exact shares, and that a plan which fits isn't refused. They're compared with a model that sends traffic drop by drop, on random plans that use the whole language, and whose clusters join, leave and change places between runs.
 - That a plan's caps, drains and rules are parsed as they were written.
-- That a region or a sliver, as a whole, is less than a bucket from its share.
+- That a sliver doesn't grow, and that rounding keeps a whole region or sliver less than a bucket from its share.
 - Who gets the spare buckets, and which buckets a cluster keeps.
 - The report, whose counts and moves are compared with the saved tables.
 - That a run doesn't panic or loop forever.
-- That the library's `io.update` hands over what the file holds and saves all of the new text, that a crash or a failing disk leaves the old table or the new one, and that two runs at once take turns.
+- That the library's `io.update` hands over what the file holds and saves all of the new text, that a crash or a failing disk leaves the old table or the new one, and that two runs at once take turns, so that an earlier one can't undo a later one's plan.
 
-A million buckets and 500 clusters take under a second. The time grows with the square of the number of clusters that fill, and faster if many rules share them: 5,000 in one split take about 20 seconds. The table has to fit in memory.
+## Speed
+The time depends on how many clusters fill, and on how many splits share them. Other runs on the table wait meanwhile.
+
+| Plan | Time |
+|-|-|
+| A million buckets and 500 capped clusters, few of them shared | under a second |
+| 200 capped clusters, and 200 splits that use 10 each | 4 s |
+| 100 capped clusters, and 50 splits that each use them all | 6 s |
+| 200 capped clusters, and 50 splits that each use them all | 70 s |
+| 5,000 clusters that all fill, in one split | 20 s |
+
+The table has to fit in memory, which takes about 45 bytes a bucket with short names.
