@@ -20,6 +20,7 @@ pub fn round_shares(
   ceilings = shares.map(share => share.ceiling())
   var counts = copy floors, spare = total - floors.sum()
   for cluster in by_priority(shares, held) {
+    // Whatever `send_spare` answers, no count leaves the whole numbers next to its share.
     invariant every each, count in counts { floors[each] <= count <= ceilings[each] }
 
     if spare > 0 and counts[cluster] < ceilings[cluster] and send_spare(cluster) {

@@ -85,7 +85,7 @@ proof fn fewest_by_name(
       counts_agree(clusters, rival_ids, rival, id)  // Both tables have this name as often.
     }
 
-    prove has_counts(rival_ids, was.size, counts)
+    prove has_counts(rival_ids, was.size, counts)         // So the rival has the same counts.
     moves_agree(clusters, was, before, rival_ids, rival)  // So `assign`'s claim covers this rival.
   }
 }
