@@ -93,6 +93,25 @@ test "a plan that can't be read changes nothing" with scenarios {
   })
 }
 
+// Expects every way of running this plan to report a mistake in it, and to write nothing.
+fn expect_mistake(text: Str, message: Str) {
+  write_file("slip.plan", text)
+  for arguments in ["new", "new --dry-run", "table", "table --dry-run"] {
+    expect run_command("slip.plan {arguments}") == failure(2, "slip.plan:{message}")
+    expect read_file("table") == old_table and read_file("new") is none
+  }
+}
+
+test "a label can't stand in for a line that sends to a cluster" with scenarios {
+  with_tool(
+    () => expect_mistake(
+      "buckets 100\ncluster us-east\ncluster overflow\nfallback us-east\n  overflow\n",
+      "4: 'us-east' is a label here, and a label sends no traffic. "
+        + "Put cluster us-east on a line of its own below this one",
+    )
+  )
+}
+
 test "a file that isn't a table of the plan's size is never overwritten" with scenarios {
   with_tool(() => {
     write_file("short", "0 a\n")
