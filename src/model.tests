@@ -176,6 +176,42 @@ pub fn Node.sites(self) -> List<Int> {
   @rules().filter_map(rule => if rule is :site(at) { at } else { none })
 }
 
+// A label, and the number of the line that it's on.
+pub data Label { line: Int, name: Text }
+
+// Labels some of the splits and fallbacks. A label is often the name of a site below it, and may
+// be that of any site, declared or not.
+pub fn Sketch.random_labels(self, edit rng: random.Rng) -> List<Label> {
+  var labels = List<Label>()
+  for at, rule in @top.rules() {
+    if rule is :site(_) { continue }
+    below = rule.sites()
+    name = match rng.below(4) {
+      0 => continue
+      1 => names[rng.below(names.size)]
+      else => name_of(below[rng.below(below.size)])
+    }
+
+    labels.push(Label { line: @first_rule_line() + at, name })
+  }
+
+  labels
+}
+
+fn Sketch.first_rule_line(self) -> Int { @declared.size + 2 }
+
+pub fn Sketch.labeled_source(self, labels: [Label]) -> Text {
+  var lines: List<Text> = @source().lines().map(line => "{line}")
+  for label in labels { lines[label.line - 1].add(" {label.name}") }
+  lines.join("\n")
+}
+
+// Says that the label is a declared cluster's name, and that no line below it sends there.
+pub fn Sketch.is_misleading(self, label: Label) -> Bool {
+  below = @top.rules()[label.line - @first_rule_line()].sites()
+  @declared.any(at => name_of(at) == label.name) and not below.any(at => name_of(at) == label.name)
+}
+
 const tiny = 1e-10
 
 // Sends the traffic in drops, and halves a drop that would overfill a cluster. Returns none if the

@@ -12,6 +12,7 @@ pub type Plan {
   pub readonly rules: List<Rule>,
 }
   claim has_good_names(@clusters)
+  claim has_true_labels(@clusters, @rules)
 
 // A table knows a cluster only by its name, so that has to be its own, and safe to write on a line.
 pub spec fn has_good_names(clusters: [Cluster]) -> Bool {
@@ -20,12 +21,37 @@ pub spec fn has_good_names(clusters: [Cluster]) -> Bool {
   }
 }
 
+// A label that's a cluster's name promises that a line below it sends to that cluster.
+pub spec fn has_true_labels(clusters: [Cluster], rules: [Rule]) -> Bool {
+  every id, rule in rules {
+    every cluster_id, cluster in clusters {
+      if rule.action is not :send(_) and rule.name == cluster.name {
+        leads_to(rules, id, cluster_id)
+      }
+    }
+  }
+}
+
+// Says that this rule, or one below it at any depth, sends to the cluster. Weights don't matter.
+pub spec fn leads_to(rules: [Rule], id: Int, cluster: Int) -> Bool {
+  decreases rules.size - id
+
+  if not 0 <= id < rules.size { return false }
+  match rules[id].action {
+    :send(target) => target == cluster
+    :split(branches) => any branch in branches {
+      id < branch.rule and leads_to(rules, branch.rule, cluster)
+    }
+    :fallback(choices) => any choice in choices { id < choice and leads_to(rules, choice, cluster) }
+  }
+}
+
 pub fn Plan.new(
   buckets: BucketCount,
   take clusters: List<Cluster>,
   take rules: List<Rule>,
 ) -> Plan {
-  proved require has_good_names(clusters)
+  proved require has_good_names(clusters), has_true_labels(clusters, rules)
 
   Plan { buckets, clusters, rules }
 }

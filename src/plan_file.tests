@@ -1,4 +1,6 @@
+import random
 import ./compiler
+import ./model
 import ./report
 
 // Returns the mistake in a plan, after its line number.
@@ -117,6 +119,19 @@ test "mistakes in a branch" {
   expect mistake_in_rules(each("split\n 0 a", "split\n 0 a\n sliver 1 b"))
     == "4: this split needs a branch that has a weight above 0 and isn't a sliver"
   expect mistake_in_rules("split\n sliver") == "5: a sliver needs a weight"
+}
+
+test "a plan is refused at its first misleading label, and for no other label" (seed: u64) {
+  var rng = random.new(seed)
+  sketch = model.random_sketch(edit rng, 20)
+  labels = sketch.random_labels(edit rng)
+  text = sketch.labeled_source(labels)
+  if labels.first_where(label => sketch.is_misleading(label)) is some(wrong) {
+    expect mistake_in(text).starts_with("{wrong.line}: '{wrong.name}' is a label here")
+  } else {
+    expect parse(text).rules.map(rule => rule.action)
+      == parse(sketch.source()).rules.map(rule => rule.action)
+  }
 }
 
 const every_feature = """
