@@ -70,6 +70,8 @@ A plan has its `buckets` and `cluster` lines, and then one rule. A rule's branch
 | `fallback [LABEL]` | Sends traffic to the first of its branches that can take it. |
 | `sliver 1% …` | A split's branch that never gets more than its own part of what the split carries, apart from rounding up to a whole bucket. Use it for a trial, since an ordinary branch grows when its neighbors fail. |
 
+A label names a rule in the report, and sends no traffic. So it may only be a cluster's name if some line below that rule, at any depth, sends to that cluster. A line counts even if it's switched off or its cluster is drained.
+
 When a branch is full or drained, the split's other branches share its traffic by their weights. When none but slivers can take more, the split is full, and the rule above it sends the rest elsewhere. If the top rule is full before all the traffic is placed, the plan is refused. Traffic flows down all of a split's branches at once, so branches that share a cluster fill it in proportion to what they send.
 
 Each exact share is rounded down, and the spare buckets go to the largest remainders. A tie goes to a cluster that already has the extra bucket, and then to the one that's declared first. A cluster is passed over if its spare would leave a split, a fallback or a branch a whole bucket away from its own exact share. So an even split between two regions stays even, however many clusters they have.
@@ -97,6 +99,8 @@ The proofs start from the plan as it was parsed, and from the bytes of the previ
 - It writes no bytes to a file but those of such a table, and replaces nothing unless it has built one. So a refusal, or a mistake in the plan or the previous table, leaves the table alone.
 - A dry run writes no file. Any other run of a plan that exits with 0 has saved its table.
 
+**Proved,** of every plan that's accepted: a rule whose label is a cluster's name has a line below it that sends to that cluster.
+
 It's also proved that adding, subtracting, multiplying, dividing and rounding fractions are exact, and that a percentage cap allows every whole bucket that fits in it.
 
 **Checked on every run,** before anything is written. The proofs rely on these checks, and a run that failed one would stop with a panic:
@@ -105,7 +109,8 @@ It's also proved that adding, subtracting, multiplying, dividing and rounding fr
 
 **Only tested:**
 - The exact shares, and that a plan which fits isn't refused. They're compared with a model that sends traffic drop by drop, on random plans that use the whole language, and whose clusters join, leave and change places between runs.
-- That a plan's caps, drains and rules are parsed as they were written.
+- That a plan's caps, drains, labels and rules are parsed as they were written.
+- That a good label isn't refused, and which wrong one is reported.
 - That a sliver doesn't grow, and that rounding keeps a whole region or sliver less than a bucket from its share.
 - Who gets the spare buckets, and which buckets a cluster keeps.
 - The report, whose counts and moves are compared with the saved tables.

@@ -112,6 +112,101 @@ test "a label can't stand in for a line that sends to a cluster" with scenarios 
   )
 }
 
+test "the first of several misleading labels is reported" with scenarios {
+  text = """
+    buckets 10
+    cluster east
+    cluster west
+    cluster spare
+    split
+      50% fallback east
+        east
+        west
+      50% fallback west
+        split west
+          1 spare
+    """
+  with_tool(
+    () => expect_mistake(
+      text,
+      "9: 'west' is a label here, and a label sends no traffic. "
+        + "Put cluster west on a line of its own below this one",
+    )
+  )
+}
+
+test "a rule may be named after a cluster that it sends to" with scenarios {
+  with_tool(() => {
+    write_file(
+      "plan",
+      """
+        buckets 100
+        cluster us-east
+        cluster overflow
+        fallback us-east
+          us-east
+          overflow
+        """,
+    )
+    report = """
+      cluster   share  buckets  before  change
+      us-east    100%      100       0    +100
+      overflow     0%        0       0       0
+
+      us-east: 100 buckets
+        Line 5 sends it 100%
+          by way of choice 1 of us-east
+
+      overflow: 0 buckets
+        Line 6 sends it 0%
+          by way of choice 2 of us-east
+
+      There's no previous table, so every bucket is new.
+
+      The table is saved.
+
+      """
+    expect run_command("plan new") == CommandResult { stdout: report }
+  })
+}
+
+test "taking a site out of service doesn't make its label a mistake" with scenarios {
+  with_tool(() => {
+    write_file(
+      "plan",
+      """
+        buckets 10
+        cluster east drained
+        cluster spare
+        fallback east
+          split pool
+            0 east
+            1 spare
+        """,
+    )
+    report = """
+      cluster  share  buckets  before  change
+      east        0%        0       0       0  drained
+      spare     100%       10       0     +10
+
+      east: 0 buckets
+        Line 6 sends it 0%
+          by way of choice 1 of east > 0/1 of pool
+        It is drained.
+
+      spare: 10 buckets
+        Line 7 sends it 100%
+          by way of choice 1 of east > 1/1 of pool
+
+      There's no previous table, so every bucket is new.
+
+      The table is saved.
+
+      """
+    expect run_command("plan new") == CommandResult { stdout: report }
+  })
+}
+
 test "a file that isn't a table of the plan's size is never overwritten" with scenarios {
   with_tool(() => {
     write_file("short", "0 a\n")

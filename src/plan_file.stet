@@ -14,7 +14,10 @@ type Draft {
   nesting: List<Level> = [],  // The latest rule and those that it's inside, from the root down.
 }
   claim plan.has_good_names(@clusters)
-  claim every cluster in @clusters { @cluster_ids.has(cluster.name) }
+  claim every id, cluster in @clusters { @cluster_ids.get(cluster.name) == id }
+  claim every id, rule in @rules {
+    every below in rule.branch_rules() { id < below }
+  }
 
 type Level { rule: Size, indent: Size }
 
@@ -33,6 +36,7 @@ pub fn parse(text: Str) -> Plan {
     if problem_with(rule.action) is some(message) { fail Mistake { line: rule.line, message } }
   }
 
+  draft.check_labels()
   Plan(buckets, draft.clusters, draft.rules)
 }
 
@@ -186,6 +190,42 @@ fn problem_with_weights(branches: [Branch]) -> Text? {
   }
 
   none
+}
+
+// Fails at the first label that's the name of a cluster which no line below it sends to.
+fn Draft.check_labels(self) {
+  claim if succeeds { plan.has_true_labels(@clusters, @rules) }
+
+  for id, rule in @rules {
+    if rule.action is :send(_) { continue }
+    label = rule.name else continue
+    cluster = @cluster_ids.get(label) else continue
+    if not @sends_to(id, cluster) {
+      fail Mistake {
+        line: rule.line,
+        message: "'{label}' is a label here, and a label sends no traffic. "
+          + "Put cluster {label} on a line of its own below this one",
+      }
+    }
+  }
+}
+
+// Looks at every line below `top`, even one that's switched off. A plan may nest too deeply for
+// recursion.
+fn Draft.sends_to(self, top: Size, cluster: Size) -> Bool {
+  claim if result { plan.leads_to(@rules, top, cluster) }
+
+  var pending: List<Size> = [top]
+  while pending.pop() is some(id) {
+    invariant every below in pending {
+      if plan.leads_to(@rules, below, cluster) { plan.leads_to(@rules, top, cluster) }
+    }
+
+    if @rules[id].action == :send(cluster) { return true }
+    pending.append(@rules[id].branch_rules())
+  }
+
+  false
 }
 
 fn parse_count(line: Line, word: Str) -> Size {

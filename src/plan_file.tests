@@ -121,13 +121,45 @@ test "mistakes in a branch" {
   expect mistake_in_rules("split\n sliver") == "5: a sliver needs a weight"
 }
 
+fn misleading(line: Int, label: Str) -> Text {
+  "{line}: '{label}' is a label here, and a label sends no traffic. "
+    + "Put cluster {label} on a line of its own below this one"
+}
+
+test "a label may be a cluster's name if a line below it sends there" {
+  rules = each(
+    "fallback a\n a\n b",
+    "split a\n 1 b\n 1 fallback\n  b\n  split\n   1 a",
+    "split a\n 0 a\n 1 b",
+    "split a\n 0% fallback\n  a\n 100% b",
+    "split a\n 1 b\n sliver 1 a",
+    "fallback a\n fallback a\n  a",
+    "fallback A\n b",
+  )
+  expect mistake_in_rules(rules) == "no mistake"
+}
+
+test "a line elsewhere doesn't count for a label, and nor does another label" {
+  expect mistake_in_rules("split a\n 1 b") == misleading(4, "a")
+  expect mistake_in_rules("fallback\n fallback a\n  b\n a") == misleading(5, "a")
+  expect mistake_in_rules("fallback\n a\n fallback a\n  b") == misleading(6, "a")
+  expect mistake_in_rules("fallback a\n fallback a\n  b") == misleading(4, "a")
+  expect mistake_in_rules("fallback\n fallback b\n  a\n fallback a\n  b") == misleading(5, "b")
+}
+
+test "a plan's other mistakes are reported before its labels" {
+  expect mistake_in_rules("fallback a") == "4: this rule has no branches indented below it"
+  expect mistake_in_rules("fallback a\n split\n  99% b")
+    == "5: this split's percentages add up to 99%, not 100%"
+}
+
 test "a plan is refused at its first misleading label, and for no other label" (seed: u64) {
   var rng = random.new(seed)
   sketch = model.random_sketch(edit rng, 20)
   labels = sketch.random_labels(edit rng)
   text = sketch.labeled_source(labels)
   if labels.first_where(label => sketch.is_misleading(label)) is some(wrong) {
-    expect mistake_in(text).starts_with("{wrong.line}: '{wrong.name}' is a label here")
+    expect mistake_in(text) == misleading(wrong.line, wrong.name)
   } else {
     expect parse(text).rules.map(rule => rule.action)
       == parse(sketch.source()).rules.map(rule => rule.action)
