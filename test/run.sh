@@ -39,6 +39,12 @@ expect_exit 0 /dev/stdin redirected < plan
 printf '0 a\n1 a\n2 a\n' | diff - piped
 diff piped redirected
 
+printf 'buckets 1000000000000\ncluster a\na\n' > zeros
+expect_exit 2 zeros live/new
+grep -q 'zeros:1: .*16777216' err
+[ ! -s out ]
+[ "$(ls -A live)" = table ]
+
 expect_exit 2 missing live/table
 expect_exit 2 plan missing/table
 expect_exit 2 plan live
