@@ -39,6 +39,16 @@ test "mistakes in the number of buckets" {
   expect mistake_in("buckets 1\n\nbuckets 1") == "3: the number of buckets was already given"
 }
 
+test "a size of any magnitude is accepted up to the limit, and refused above it" {
+  count = Int(2).pow(each(1..=62)) + each(-1, 0, 1)
+  text = "cluster a\nbuckets {count}\na"
+  if count <= 16_777_216 {
+    expect parse(text).buckets == count
+  } else {
+    expect mistake_in(text) == "2: a table can't have {count} buckets: the limit is 16777216"
+  }
+}
+
 test "a keyword can't name a cluster" {
   word = each("buckets", "cluster", "fallback", "sliver", "split")
   expect mistake_in("cluster {word}") == "1: '{word}' is a keyword, and can't name a cluster"

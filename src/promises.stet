@@ -49,6 +49,9 @@ pub spec fn follows_shares(input: Plan, shares: [Fraction], owners: [[u8]]) -> B
     and every id, cluster in input.clusters { shares[id].is_near(owners.count_of(cluster.name)) }
 }
 
+// Rule 9: no table is too large to build.
+pub spec fn keeps_size_limit(input: Plan) -> Bool { input.buckets <= 16_777_216 }
+
 // Says that a file which holds `was`, or is missing if that's none, may be replaced by `text`.
 pub spec fn may_replace(input: Plan, was: [u8]?, text: [u8]) -> Bool {
   after = bucket_table.owners_in(text) else return false
@@ -59,6 +62,7 @@ pub spec fn may_replace(input: Plan, was: [u8]?, text: [u8]) -> Bool {
 
   text == bucket_table.text_of(after)
     and covers_every_bucket(input, after)
+    and keeps_size_limit(input)
     and avoids_drained(input, after)
     and keeps_caps(input, after)
     and flow.pour(input) returns poured
