@@ -9,7 +9,6 @@ SPEC.md is a short brief. These are the answers that the program gives, and the 
 - **May rounding be bent to move fewer buckets?** Only in a tie. The counts follow the plan, and the moves follow the counts.
 - **Which comes first in rounding, a region or its clusters?** Both stay within a bucket of their shares, so a cluster with a large remainder may be passed over. Rounding the clusters alone is easier to check by hand, but can turn an even split into 60/40.
 - **May a sliver be rounded up to make a plan fit?** No. With 1,024 buckets, `99% prod` at `cap 99%` beside `sliver 1% trial` is refused, since the cap allows 1,013 and the sliver doesn't take the rest. A table of 1,013 and 11 would keep every rule below.
-- **Is there a largest plan?** None is set. A few extra zeros in `buckets` run a first table out of memory, and hundreds of full, shared clusters take minutes, as README.md shows.
 - **May the number of buckets change?** No. A balancer would then hash nearly every visitor to another bucket, so a plan whose size differs from the previous table's is an error.
 
 ## Rules that must always hold
@@ -21,6 +20,7 @@ SPEC.md is a short brief. These are the answers that the program gives, and the 
 6. Each cluster gets the exact share that my rules give it, rounded up or down to a whole bucket. So does each region or sliver as a whole.
 7. My table is never half written, and a dry run never touches it.
 8. A rule whose label is a cluster's name always has a line below it that sends to that cluster, or the plan is refused and my table stays as it was.
+9. A table has at most 16777216 buckets.
 
 ## Other rules
 - A cluster with too many buckets keeps its lowest ones. Freed buckets are handed out in rising order, to clusters in the order that they're declared.

@@ -63,8 +63,8 @@ A plan has its `buckets` and `cluster` lines, and then one rule. A rule's branch
 
 | Line | Meaning |
 |-|-|
-| `buckets N` | The size of the table. |
-| `cluster NAME` | A destination. It may be followed by `cap 30%` or `cap 300 buckets`, and by `drained`. A cap covers all the rules that lead to the cluster. A percentage is of the whole table, rounded down to whole buckets. |
+| `buckets N` | The size of the table, from 1 to 16777216. |
+| `cluster NAME` | A destination. It may be followed by `cap 30%` or `cap 300 buckets`, and by `drained`. A cap covers all the rules that lead to the cluster, and may be larger than the table. A percentage is of the whole table, rounded down to whole buckets. |
 | `NAME` | Sends traffic to that cluster. |
 | `split [LABEL]` | Divides traffic among its branches. Each begins with a percentage, and they add up to 100%, or else each begins with a plain weight. A branch of 0 is switched off. |
 | `fallback [LABEL]` | Sends traffic to the first of its branches that can take it. |
@@ -90,6 +90,7 @@ The proofs start from the plan as it was parsed, and from the bytes of the previ
 
 **Proved,** of the text of every table that's saved:
 - Every bucket has exactly one destination, which is the name of a cluster of the plan.
+- It has at most 16777216 buckets.
 - A drained cluster gets no bucket, and no cluster exceeds its cap. A percentage is compared exactly, with no rounding. So a plan that can't fit is never saved.
 - No other table that gives each name as many buckets changes fewer owners from the file that it replaces.
 - Each cluster's count is less than one bucket away from its exact share, as the program computed it. That the share is the one that the rules give is only tested.
@@ -123,9 +124,10 @@ The time depends on how many clusters fill, and on how many splits share them. O
 | Plan | Time |
 |-|-|
 | A million buckets and 500 capped clusters, few of them shared | under a second |
+| 16777216 buckets and two clusters | 3 s |
 | 200 capped clusters, and 200 splits that use 10 each | 4 s |
 | 100 capped clusters, and 50 splits that each use them all | 6 s |
 | 200 capped clusters, and 50 splits that each use them all | 70 s |
 | 5,000 clusters that all fill, in one split | 20 s |
 
-The table has to fit in memory, which takes about 45 bytes a bucket with short names.
+The table has to fit in memory, which takes about 55 bytes a bucket with short names, or 1 GB for the largest.

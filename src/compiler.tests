@@ -1,4 +1,5 @@
 import random
+import tasks
 import ./model
 import ./plan_file
 
@@ -47,8 +48,9 @@ test "a table of another size isn't reshuffled" {
 }
 
 test "a plan is refused before its table is allocated" {
-  text = "buckets 1000000000000\ncluster a cap 75%\na"
-  expect next_table(text, none) fails flow.DoesNotFit { .. }
+  text = "buckets 16777216\ncluster a cap 75%\na"
+  limits = tasks.Limits { memory: 1 << 20 }
+  expect tasks.isolated(limits, () => next_table(text, none)) fails flow.DoesNotFit { .. }
 }
 
 // Returns how many buckets the first of two regions gets. Each is its part of the top split, and

@@ -207,6 +207,15 @@ test "taking a site out of service doesn't make its label a mistake" with scenar
   })
 }
 
+test "too many buckets are a mistake in the plan, whether or not there's a table" with scenarios {
+  with_tool(
+    () => expect_mistake(
+      "buckets 16777217\ncluster a\na\n",
+      "1: a table can't have 16777217 buckets: the limit is 16777216",
+    )
+  )
+}
+
 test "a file that isn't a table of the plan's size is never overwritten" with scenarios {
   with_tool(() => {
     write_file("short", "0 a\n")

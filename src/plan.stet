@@ -2,7 +2,9 @@
 import ./fraction { Fraction }
 import ./source
 
-pub type BucketCount = Int where 1 <= it <= Size.max_items()
+pub const max_buckets = 16_777_216
+
+pub type BucketCount = Int where 1 <= it <= max_buckets
 
 // The rules are a tree, in the order of their lines. So the first is the root, and each comes
 // before its branches. Rules and clusters refer to each other by their positions in these lists.

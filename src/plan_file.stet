@@ -56,8 +56,12 @@ fn Draft.add(edit self, line: Line) {
 fn Draft.set_buckets(edit self, line: Line) {
   if @buckets is not none { fail line.mistake("the number of buckets was already given") }
   [_, word] = line.words else fail line.mistake("expected a line such as 'buckets 1000'")
-  @buckets = BucketCount.of(parse_count(line, word))
-    else fail line.mistake("a table can't have {word} buckets")
+  count = parse_count(line, word)
+  if count > plan.max_buckets {
+    fail line.mistake("a table can't have {word} buckets: the limit is {plan.max_buckets}")
+  }
+
+  @buckets = BucketCount.of(count) else fail line.mistake("a table can't have {word} buckets")
 }
 
 fn Draft.add_cluster(edit self, line: Line) {
@@ -92,7 +96,10 @@ fn parse_cap(line: Line, words: [Str]) -> Cap? {
   match words {
     [] => none
     ["cap", word] if word.ends_with("%") => :percent(parse_percent(line, word))
-    ["cap", word, "bucket" | "buckets"] => :buckets(parse_count(line, word))
+    ["cap", word, "bucket" | "buckets"] => {
+      count = parse_count(line, word)
+      :buckets(Size.of(count) else fail line.mistake("a table can't have {word} buckets"))
+    }
     else => fail line.mistake("expected options such as 'cap 30%', 'cap 300 buckets' or 'drained'")
   }
 }
@@ -228,9 +235,8 @@ fn Draft.sends_to(self, top: Size, cluster: Size) -> Bool {
   false
 }
 
-fn parse_count(line: Line, word: Str) -> Size {
-  number = word.parse_digits(10) else fail line.mistake("'{word}' isn't a number of buckets")
-  Size.of(number) else fail line.mistake("a table can't have {word} buckets")
+fn parse_count(line: Line, word: Str) -> Int {
+  word.parse_digits(10) else fail line.mistake("'{word}' isn't a number of buckets")
 }
 
 fn parse_percent(line: Line, word: Str) -> Fraction {

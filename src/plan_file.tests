@@ -21,6 +21,7 @@ test "a cap is rounded down to whole buckets, and a drained cluster has no room"
   expect limit_of("cap 1%") == 0
   expect limit_of("cap 1 bucket") == 1
   expect limit_of("cap 900 buckets") == 900
+  expect limit_of("cap 20000000 buckets") == 20_000_000
   expect limit_of(each("drained", "cap 25% drained", "drained cap 9 buckets")) == 0
 }
 
@@ -35,7 +36,7 @@ test "mistakes in the number of buckets" {
   expect mistake_in("buckets 0") == "1: a table can't have 0 buckets"
   expect mistake_in("buckets -1") == "1: '-1' isn't a number of buckets"
   expect mistake_in("buckets 9000000000000000000")
-    == "1: a table can't have 9000000000000000000 buckets"
+    == "1: a table can't have 9000000000000000000 buckets: the limit is 16777216"
   expect mistake_in("buckets 1\n\nbuckets 1") == "3: the number of buckets was already given"
 }
 
