@@ -216,6 +216,22 @@ test "too many buckets are a mistake in the plan, whether or not there's a table
   )
 }
 
+test "percentages that just miss 100% aren't said to add up to it" with scenarios {
+  text = """
+    buckets 100
+    cluster a
+    cluster b
+    cluster c
+    split
+      33.3333333% a
+      33.3333333% b
+      33.3333333% c
+    """
+  with_tool(
+    () => expect_mistake(text, "5: this split's percentages add up to 99.9999999%, not 100%")
+  )
+}
+
 test "a file that isn't a table of the plan's size is never overwritten" with scenarios {
   with_tool(() => {
     write_file("short", "0 a\n")
