@@ -132,6 +132,27 @@ test "mistakes in a branch" {
   expect mistake_in_rules("split\n sliver") == "5: a sliver needs a weight"
 }
 
+// A percentage with up to 40 decimal places.
+fn random_percent(edit rng: random.Rng) -> Text {
+  places = List.filled_by(rng.below(41), _ => "{rng.below(10)}").join("")
+  "{rng.below(100)}.{places}".trim_suffix(".")
+}
+
+test "a sum that isn't 100% is given exactly, in as few digits as it needs" (seed: u64) {
+  var rng = random.new(seed)
+  written = List.filled_by(1 + rng.below(4), _ => random_percent(edit rng))
+  sum = fraction.sum(written.map(word => Fraction.parse(word) else panic("it's a number")))
+  message = mistake_in_rules("split\n" + written.map(word => " {word}% a\n").join(""))
+  if sum == Fraction(100) {
+    expect message == "no mistake"
+    return
+  }
+
+  shown = message.trim_prefix("4: this split's percentages add up to ").trim_suffix("%, not 100%")
+  expect Fraction.parse(shown) == sum
+  expect not (shown.has('.') and shown.ends_with("0"))
+}
+
 fn misleading(line: Int, label: Str) -> Text {
   "{line}: '{label}' is a label here, and a label sends no traffic. "
     + "Put cluster {label} on a line of its own below this one"
