@@ -32,4 +32,5 @@ SPEC.md is a short brief. These are the answers that the program gives, and the 
 - Comments and blank lines in a table are ignored, and aren't kept.
 - A cluster that no rule names is allowed, and gets nothing. A rule that names an undeclared cluster is an error.
 - Of several wrong labels, the first in the file is reported. Any other mistake in the plan is reported before them.
+- When a split's percentages don't add up to 100%, the message gives their exact sum, with every digit that it needs.
 - `buckets`, `cluster`, `fallback`, `sliver` and `split` can't name a cluster.

@@ -201,6 +201,10 @@ pub fn Fraction.decimal(self, places: Size) -> Text {
   if scaled.remainder.is_zero() { without_trailing_zeros(text) } else { "~{text.trim_suffix(".")}" }
 }
 
+// Writes every digit of a number whose decimal ends, as a sum of parsed ones does. Its denominator
+// is a product of 2s and 5s, so it needs fewer places than that has bits.
+pub fn Fraction.full_decimal(self) -> Text { @decimal(@denominator.bit_length()) }
+
 fn without_trailing_zeros(number: Str) -> Text {
   var text: Text = copy number
   while text.ends_with("0") { text.truncate(text.size - 1) }

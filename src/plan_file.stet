@@ -188,7 +188,7 @@ fn problem_with_weights(branches: [Branch]) -> Text? {
     }
 
     if total != Fraction(100) {
-      return "this split's percentages add up to {total.decimal(6)}%, not 100%"
+      return "this split's percentages add up to {total.full_decimal()}%, not 100%"
     }
   }
 

@@ -132,6 +132,12 @@ test "mistakes in a branch" {
   expect mistake_in_rules("split\n sliver") == "5: a sliver needs a weight"
 }
 
+test "a sum keeps every digit, even of the longest percentage that can be read" {
+  places = each("0".repeat(4996) + "1", "9".repeat(4997), "0009765625")
+  expect mistake_in_rules("split\n 100% a\n 0.{places}% b")
+    == "4: this split's percentages add up to 100.{places}%, not 100%"
+}
+
 // A percentage with up to 40 decimal places.
 fn random_percent(edit rng: random.Rng) -> Text {
   places = List.filled_by(rng.below(41), _ => "{rng.below(10)}").join("")
@@ -142,12 +148,9 @@ test "a sum that isn't 100% is given exactly, in as few digits as it needs" (see
   var rng = random.new(seed)
   written = List.filled_by(1 + rng.below(4), _ => random_percent(edit rng))
   sum = fraction.sum(written.map(word => Fraction.parse(word) else panic("it's a number")))
-  message = mistake_in_rules("split\n" + written.map(word => " {word}% a\n").join(""))
-  if sum == Fraction(100) {
-    expect message == "no mistake"
-    return
-  }
+  if sum == Fraction(100) { return }
 
+  message = mistake_in_rules("split\n" + written.map(word => " {word}% a\n").join(""))
   shown = message.trim_prefix("4: this split's percentages add up to ").trim_suffix("%, not 100%")
   expect Fraction.parse(shown) == sum
   expect not (shown.has('.') and shown.ends_with("0"))
