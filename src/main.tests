@@ -69,6 +69,13 @@ test "a dry run gives the same report, and writes nothing" with scenarios {
   })
 }
 
+test "a dry run fails as a real one does if the table's folder is missing" with scenarios {
+  with_tool(() => {
+    expect run_command("{each("even", "too-big")} tables/web.table {each("--dry-run", "")}")
+      == failure(2, "tables/web.table: no such file or folder")
+  })
+}
+
 test "a plan that can't fit is refused, and the table stays as it was" with scenarios {
   with_tool(() => {
     expect run_command("too-big {each("table", "table -n", "new")}") == failure(1, """
