@@ -28,7 +28,7 @@ SPEC.md is a short brief. These are the answers that the program gives, and the 
 - Clusters are matched by name, with case. Renaming one moves all its buckets.
 - A share of less than a bucket may be rounded to none, and a sliver may be rounded up by less than a bucket. Only a cap is never passed.
 - A file that isn't a table of the plan's size, even an empty one, is never overwritten.
-- A dry run doesn't check that the table could be written, or that its folder exists.
+- A table that's a link is saved where the link leads, so that's the folder which has to exist.
 - Comments and blank lines in a table are ignored, and aren't kept.
 - A cluster that no rule names is allowed, and gets nothing. A rule that names an undeclared cluster is an error.
 - Of several wrong labels, the first in the file is reported. Any other mistake in the plan is reported before them.

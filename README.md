@@ -9,6 +9,8 @@ Build it with `stet build`, which writes tmp/main. Put that on your PATH as `spl
 
 TABLE has a line such as `17 us-east` for each bucket, in order from 0. It's replaced in one step, and runs on the same table take turns. Each uses PLAN as it is when its turn comes, unless it's a pipe.
 
+TABLE's folder has to exist, even for a dry run. A dry run doesn't check permissions or free space.
+
 ## An example
 This is examples/world.plan:
 
@@ -111,10 +113,11 @@ It's also proved that adding, subtracting, multiplying, dividing and rounding fr
 **Only tested:**
 - The exact shares, and that a plan which fits isn't refused. They're compared with a model that sends traffic drop by drop, on random plans that use the whole language, and whose clusters join, leave and change places between runs.
 - That a plan's caps, drains, labels and rules are parsed as they were written.
-- That a good label isn't refused, and which wrong one is reported.
+- That a good label or size isn't refused, and what the message about a mistake says.
 - That a sliver doesn't grow, and that rounding keeps a whole region or sliver less than a bucket from its share.
 - Who gets the spare buckets, and which buckets a cluster keeps.
 - The report, whose counts and moves are compared with the saved tables.
+- That a dry run fails as the real run does when the table's folder is missing.
 - That a run doesn't panic or loop forever.
 - That the library's `io.update` hands over what the file holds and saves all of the new text, that a crash or a failing disk leaves the old table or the new one, and that two runs at once take turns, so that an earlier one can't undo a later one's plan.
 

@@ -2,8 +2,10 @@
 //
 // This is the only module that touches files or prints.
 import cli
+import file_details
 import io
 import system { Disk }
+import unix { FileInfo }
 import ./bucket_table
 import ./compiler
 import ./explanation
@@ -89,6 +91,17 @@ fn build(input: Plan, file: Path, contents: [u8]?) -> Output {
   Output { table_text: compiled.next.encode(), report: report.describe(input, previous, compiled) }
 }
 
+// `file` is missing. Fails as a save would if that's because its folder is, but writes nothing.
+fn check_folder(file: Path) {
+  if file.name() is none or file.display().ends_with("/") { fail io.error(file, :invalid) }
+
+  // The limits only allow the table itself, so `io.stat` of its folder would be denied.
+  if FileInfo.open_parent(file, :read) is :failed(reason) { fail io.error(file, reason) }
+
+  // A save follows a link, and this fails in the same way if the link leads into a missing folder.
+  if io.exists(file) { _ = file_details.resolve_link(file) }
+}
+
 // Returns the report.
 fn run(options: Options) -> Text {
   // A dry run changes no file.
@@ -105,6 +118,7 @@ fn run(options: Options) -> Text {
   file = options.table_file.path()
   if options.is_dry_run {
     contents = io.read(file) catch io.Error { reason: :missing, .. } {
+      check_folder(file)
       return build(input, file, none).report
     }
 

@@ -34,7 +34,7 @@ expect_both() {
       failed=1
     elif [ "$expected" != 0 ]; then
       diff dry.out /dev/null
-      grep -qF "splits: $path: " dry.err
+      grep -qF "splits: $(echo "$path" | sed 's|/\./|/|'): " dry.err  # Messages leave out a /./
       [ "$(tail -n 1 dry.err)" = "$(tail -n 1 real.err)" ]
     fi
   done
