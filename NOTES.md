@@ -1,15 +1,7 @@
 # Notes
 
 ## Open questions
-SPEC.md is a short brief. These are the answers that the program gives, and the owner may want others.
-
-- **Where does a full or drained branch's traffic go?** To the other branches of its split, by their weights. It only goes on to a fallback's next choice when the whole split can take no more. So draining one of five sites needs no other edit.
-- **May a trial cluster grow when its neighbors fail?** Not if its branch is marked `sliver`, or it has a cap. An unmarked 1% branch is an ordinary one, and may end up with everything.
-- **Does a sliver keep its size when the rest of its split is full?** No. It's a part of what the split really carries, so it shrinks with the split, and gets nothing if the others are all drained. A plan can therefore be refused while a sliver's cluster has room.
-- **May rounding be bent to move fewer buckets?** Only in a tie. The counts follow the plan, and the moves follow the counts.
-- **Which comes first in rounding, a region or its clusters?** Both stay within a bucket of their shares, so a cluster with a large remainder may be passed over. Rounding the clusters alone is easier to check by hand, but can turn an even split into 60/40.
-- **May a sliver be rounded up to make a plan fit?** No. With 1,024 buckets, `99% prod` at `cap 99%` beside `sliver 1% trial` is refused, since the cap allows 1,013 and the sliver doesn't take the rest. A table of 1,013 and 11 would keep every rule below.
-- **May the number of buckets change?** No. A balancer would then hash nearly every visitor to another bucket, so a plan whose size differs from the previous table's is an error.
+None.
 
 ## Rules that must always hold
 1. Every bucket has exactly one destination, and it's a cluster of my plan.
@@ -23,11 +15,13 @@ SPEC.md is a short brief. These are the answers that the program gives, and the 
 9. A table has at most 16777216 buckets.
 
 ## Other rules
+- A sliver shrinks with its split, and gets nothing if the other branches are all drained. So a plan can be refused while a sliver's cluster has room.
+- A plan fits only if its exact shares fit, and a sliver isn't rounded up to make it. With 1,024 buckets, `99% prod` at `cap 99%` beside `sliver 1% trial` is refused.
 - A cluster with too many buckets keeps its lowest ones. Freed buckets are handed out in rising order, to clusters in the order that they're declared.
 - Only the previous table is remembered, so a cluster that's drained and restored may get other buckets than it had.
 - Clusters are matched by name, with case. Renaming one moves all its buckets.
 - A share of less than a bucket may be rounded to none, and a sliver may be rounded up by less than a bucket. Only a cap is never passed.
-- A file that isn't a table of the plan's size, even an empty one, is never overwritten.
+- The number of buckets can't change, since a balancer would then hash nearly every visitor to another bucket. A file that isn't a table of the plan's size, even an empty one, is never overwritten.
 - A table that's a link is saved where the link leads, so that's the folder which has to exist.
 - Comments and blank lines in a table are ignored, and aren't kept.
 - A cluster that no rule names is allowed, and gets nothing. A rule that names an undeclared cluster is an error.

@@ -122,7 +122,7 @@ It's also proved that adding, subtracting, multiplying, dividing and rounding fr
 - That the library's `io.update` hands over what the file holds and saves all of the new text, that a crash or a failing disk leaves the old table or the new one, and that two runs at once take turns, so that an earlier one can't undo a later one's plan.
 
 ## Speed
-The time depends on how many clusters fill, and on how many splits share them. Other runs on the table wait meanwhile.
+There's no limit on clusters or rules. The time depends on how many clusters fill, and on how many splits share them. Other runs on the table wait meanwhile.
 
 | Plan | Time |
 |-|-|
