@@ -88,7 +88,7 @@ Each exact share is rounded down, and the spare buckets go to the largest remain
 | 102 | Memory ran out. The table is the old one or the new one. |
 
 ## What's proved, and what isn't
-The proofs start from the plan as it was parsed, and from the bytes of the previous table. They end at the bytes that are written. src/promises.stet states the rules.
+The proofs start from the plan as it was parsed, and from the bytes of the previous table. They end at the bytes that are written. src/promises.stet states the rules for tables, and src/plan.stet the one for labels.
 
 **Proved,** of the text of every table that's saved:
 - Every bucket has exactly one destination, which is the name of a cluster of the plan.
