@@ -1,18 +1,20 @@
 # Notes
 
 ## Open questions
-None.
+- Does "each count lies between what it was and its goal" cover the total of a region or a sliver? It's taken to mean each cluster's count, since the proportions that a step has to follow only look at clusters. So on the way, a sliver of two clusters can hold more than it did or will: its new cluster may get forced buckets while its old one, which is leaving, still has all of its own. Only a cap is never passed.
 
 ## Rules that must always hold
 1. Every bucket has exactly one destination, and it's a cluster of my plan.
-2. A drained cluster gets no bucket.
-3. No cluster gets more than its cap, not even by rounding.
+2. A drained cluster gets no bucket. A leaving one gains none, and has none once the goal is reached.
+3. No cluster gets more than its cap, not even by rounding, or for one step.
 4. A plan that can't fit is refused, and my table stays as it was.
 5. Only as many buckets change owner as the new counts require.
-6. Each cluster gets the exact share that my rules give it, rounded up or down to a whole bucket. So does each region or sliver as a whole.
+6. Each cluster gets the exact share that my rules give it, rounded up or down to a whole bucket. So does each region or sliver as a whole. Only an unfinished step may leave one further away, and each cluster's count then lies between what it was and its goal.
 7. My table is never half written, and a dry run never touches it.
 8. A rule whose label is a cluster's name always has a line below it that sends to that cluster, or the plan is refused and my table stays as it was.
 9. A table has at most 16777216 buckets.
+10. No step moves more buckets than the step or the forced moves, whichever is more. A move is forced only if its cluster is drained, isn't in the plan, or holds more than its cap.
+11. The goal is the counts that the same run would give without `--step`. Repeating one plan and step reaches the first run's goal in the steps announced, and no bucket moves twice.
 
 ## Other rules
 - A sliver shrinks with its split, and gets nothing if the other branches are all drained. So a plan can be refused while a sliver's cluster has room.
@@ -27,4 +29,6 @@ None.
 - A cluster that no rule names is allowed, and gets nothing. A rule that names an undeclared cluster is an error.
 - Of several wrong labels, the first in the file is reported. Any other mistake in the plan is reported before them.
 - When a split's percentages don't add up to 100%, the message gives their exact sum, with every digit that it needs.
+- A step is written as a plan's numbers are, so `+5`, `5.0` and `.5%` are refused. But a percentage may be above 100%.
+- A step under one bucket is refused even for a first table, and is reported before a plan that doesn't fit.
 - `buckets`, `cluster`, `fallback`, `sliver` and `split` can't name a cluster.
