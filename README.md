@@ -66,7 +66,7 @@ A plan has its `buckets` and `cluster` lines, and then one rule. A rule's branch
 | Line | Meaning |
 |-|-|
 | `buckets N` | The size of the table, from 1 to 16777216. |
-| `cluster NAME` | A destination. It may be followed by `cap 30%` or `cap 300 buckets`, and by `drained`. A cap covers all the rules that lead to the cluster, and may be larger than the table. A percentage is of the whole table, rounded down to whole buckets. |
+| `cluster NAME` | A destination. It may be followed by `cap 30%` or `cap 300 buckets`, and by `drained` or `leaving`, either of which gives it no share. A cap covers all the rules that lead to the cluster, and may be larger than the table. A percentage is of the whole table, rounded down to whole buckets. |
 | `NAME` | Sends traffic to that cluster. |
 | `split [LABEL]` | Divides traffic among its branches. Each begins with a percentage, and they add up to 100%, or else each begins with a plain weight. A branch of 0 is switched off. |
 | `fallback [LABEL]` | Sends traffic to the first of its branches that can take it. |

@@ -43,7 +43,7 @@ pub fn of_refusal(input: Plan, refusal: DoesNotFit) -> Text {
 }
 
 fn obstacle(input: Plan, cluster: Cluster, share: Fraction) -> Text? {
-  if cluster.is_drained { return "is drained" }
+  if cluster.status is not :active { return "is {cluster.status.name}" }
   if not cluster.is_full(share, input.buckets) { return none }
   allowed = plan.buckets_text(cluster.limit(input.buckets))
   match try cluster.cap {

@@ -37,7 +37,7 @@ fn Tank.set_rate(edit self, rate: Fraction, poured: Fraction) {
 }
 
 pub fn pour(input: Plan) -> Flow {
-  // No cluster's share is above its cap, and a drained one's is 0.
+  // No cluster's share is above its cap, and a drained or leaving one's is 0.
   claim if succeeds {
     result.shares.size == input.clusters.size and every id, cluster in input.clusters {
       result.shares[id].is_within(cluster.limit(input.buckets))

@@ -87,6 +87,23 @@ test "a plan that can't fit is refused, and the table stays as it was" with scen
   })
 }
 
+test "a leaving cluster is treated as a drained one, but for the word" with scenarios {
+  with_tool(() => {
+    a = each("", "cap 75%")
+    write_file("plan", halves(a, b: "drained"))
+    write_file("other", old_table)
+    drained = run_command("plan other")
+    write_file("plan", halves(a, b: "leaving"))
+    expect run_command("plan table") == CommandResult {
+      exit_code: drained.exit_code,
+      stdout: drained.stdout.replace("drained", "leaving"),
+      stderr: drained.stderr.replace("drained", "leaving"),
+    }
+
+    expect read_file("table") == read_file("other")
+  })
+}
+
 test "a plan that can't be read changes nothing" with scenarios {
   with_tool(() => {
     write_file("typo", halves(b: "cap 200%"))

@@ -83,9 +83,11 @@ fn Node.redirect(edit self, from: Int, to: Int) {
 
 fn random_site(edit rng: random.Rng, buckets: Int) -> Site {
   capped = random_cap(edit rng, buckets)
-  match rng.below(12) {
+  match rng.below(16) {
     0 => Site { options: "drained {capped.options}", limit: 0 }
     1 => Site { options: "{capped.options} drained", limit: 0 }
+    2 => Site { options: "leaving {capped.options}", limit: 0 }
+    3 => Site { options: "{capped.options} leaving", limit: 0 }
     else => capped
   }
 }
@@ -273,6 +275,8 @@ test "the random plans use every part of the language, and many of them fit and 
   for feature in ["% split", "% fallback", "sliver", " 0 ", " 0% ", "% drained", "drained cap"] {
     expect text.contains(feature)
   }
+
+  expect text.contains("% leaving") and text.contains("leaving cap")
 
   with_decimals = text.lines().filter(line => line.has('.'))
   expect with_decimals.any(line => line.contains("cap"))

@@ -97,7 +97,10 @@ pub fn total_weight(branches: [Branch]) -> Fraction {
   fraction.sum(branches.map(branch => branch.weight))
 }
 
-pub data Cluster { name: Text, cap: Cap? = none, is_drained: Bool = false }
+pub data Cluster { name: Text, cap: Cap? = none, status: Status = :active }
+
+// Only an active cluster has a share. One that's leaving may take several steps to empty.
+pub type Status = active | leaving | drained
 
 pub type Cap = percent(Fraction) | buckets(Size)
 
@@ -130,17 +133,17 @@ pub fn Cap.in_buckets(self, total: BucketCount) -> Size {
   }
 }
 
-// Says that this cluster may have `count` buckets in a table of `total`.
+// Says that this cluster's goal may be `count` buckets in a table of `total`.
 pub spec fn Cluster.may_have(self, count: Int, total: Int) -> Bool {
-  if @is_drained { return count <= 0 }
+  if @status is not :active { return count <= 0 }
   if @cap is some(cap) { cap.allows(count, total) } else { count <= total }
 }
 
-// The most buckets that this cluster may have in a table of `total`.
+// The most buckets that this cluster's goal may be in a table of `total`.
 pub fn Cluster.limit(self, total: BucketCount) -> Size {
   claim every count: Size { @may_have(count, total) == (count <= result) }
 
-  if @is_drained { return 0 }
+  if @status is not :active { return 0 }
   if @cap is some(cap) { cap.in_buckets(total) } else { total }
 }
 

@@ -1,6 +1,6 @@
 // Reads a plan. README.md describes the language.
 import ./fraction { Fraction }
-import ./plan { Action, Branch, BucketCount, Cap, Cluster, Plan, Rule }
+import ./plan { Action, Branch, BucketCount, Cap, Cluster, Plan, Rule, Status }
 import ./source { Line, Mistake }
 
 const keywords: List<Text> = ["buckets", "cluster", "fallback", "sliver", "split"]
@@ -74,7 +74,7 @@ fn Draft.add_cluster(edit self, line: Line) {
   @clusters.push(cluster)
 }
 
-// cluster NAME [cap P% | cap N buckets] [drained], with the options in either order
+// cluster NAME [cap P% | cap N buckets] [drained | leaving], with the options in either order
 fn parse_cluster(line: Line) -> Cluster {
   name = line.name(line.words.get(1) else fail line.mistake("a cluster needs a name"))
   if keywords.has(name) {
@@ -82,13 +82,19 @@ fn parse_cluster(line: Line) -> Cluster {
   }
 
   options = line.words[2..]
-  (is_drained, cap_words) = match options {
-    ["drained", ..] => (true, options[1..])
-    [.., "drained"] => (true, options[..options.size - 1])
-    else => (false, options)
+  if options.has("drained") and options.has("leaving") {
+    fail line.mistake("a cluster can't be both drained and leaving")
   }
 
-  Cluster { name, cap: parse_cap(line, cap_words), is_drained }
+  (status, cap_words) = match options {
+    ["drained", ..] => (Status.drained, options[1..])
+    ["leaving", ..] => (Status.leaving, options[1..])
+    [.., "drained"] => (Status.drained, options[..options.size - 1])
+    [.., "leaving"] => (Status.leaving, options[..options.size - 1])
+    else => (Status.active, options)
+  }
+
+  Cluster { name, cap: parse_cap(line, cap_words), status }
 }
 
 // A cap has to have a unit, since "cap 30" could mean either.

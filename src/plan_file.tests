@@ -25,6 +25,24 @@ test "a cap is rounded down to whole buckets, and a drained cluster has no room"
   expect limit_of(each("drained", "cap 25% drained", "drained cap 9 buckets")) == 0
 }
 
+test "a cluster may be leaving wherever it may be drained" {
+  status = each(Status.drained, Status.leaving)
+  (options, cap) = each(
+    ("{status.name}", none),
+    ("{status.name} cap 9 buckets", some(Cap.buckets(9))),
+    ("cap 25% {status.name}", some(Cap.percent(Fraction(25)))),
+  )
+  name = each("a", "drained", "leaving")
+  expect parse("buckets 64\ncluster {name} {options}\n{name}").clusters
+    == [Cluster { name, cap, status }]
+  expect limit_of(options) == 0
+}
+
+test "a cluster can't be both drained and leaving" {
+  options = each("drained leaving", "leaving cap 5% drained", "cap 5% leaving drained")
+  expect mistake_in("cluster a {options}") == "1: a cluster can't be both drained and leaving"
+}
+
 test "comments, blank lines, CR LF and a byte-order mark are ignored" {
   expect parse("\u{feff}# é\r\nbuckets 4 # four\r\n \r\ncluster\ta#drained\r\na\r\n")
     == parse("\nbuckets 4\n\ncluster a\na")

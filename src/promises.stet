@@ -18,7 +18,7 @@ pub spec fn covers_every_bucket(input: Plan, owners: [[u8]]) -> Bool {
 // Rule 2: a drained cluster gets no bucket.
 pub spec fn avoids_drained(input: Plan, owners: [[u8]]) -> Bool {
   every cluster in input.clusters {
-    if cluster.is_drained { not owners.has(cluster.name) }
+    if cluster.status is :drained { not owners.has(cluster.name) }
   }
 }
 

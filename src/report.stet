@@ -45,7 +45,7 @@ fn row(name: Str, share: Str, count: Int, before: Int, note: Str) -> List<Text> 
 }
 
 fn status(input: Plan, cluster: Cluster, share: Fraction) -> Str {
-  if cluster.is_drained { return "drained" }
+  if cluster.status is not :active { return cluster.status.name }
   if cluster.is_full(share, input.buckets) { "full" } else { "" }
 }
 
