@@ -263,6 +263,41 @@ fn Node.send(self, drop: F64, room: [F64], edit after: List<F64>) {
   }
 }
 
+// Cuts `total` buckets into uneven counts.
+pub fn random_counts(edit rng: random.Rng, clusters: Int, total: Int) -> List<Size> {
+  var cuts: List<Int> = [0, total]
+  for _ in 1..clusters { cuts.push(rng.below(total + 1)) }
+  cuts.sort()
+  List.filled_by(clusters, at => cuts[at + 1] - cuts[at])
+}
+
+// The counts after a step. `kept` is what each cluster holds once its forced moves have left it.
+pub fn after_step(kept: [Size], goal: [Size], step: Int) -> List<Size> {
+  above = List.filled_by(kept.size, at => max(kept[at] - goal[at], 0))
+  below = List.filled_by(kept.size, at => max(goal[at] - kept[at], 0))
+  forced = goal.sum() - kept.sum()
+  var others = 0
+  while forced + others < step and others < above.sum() { others += 1 }
+  (taken, given) = (deal(others, above), deal(forced + others, below))
+  List.filled_by(kept.size, at => kept[at] - taken[at] + given[at])
+}
+
+// Deals buckets one at a time, each to the first cluster that's furthest below its exact part.
+fn deal(buckets: Int, weights: [Int]) -> List<Int> {
+  var dealt = List.filled(weights.size, 0)
+  for _ in 0..buckets {
+    owed = List.filled_by(weights.size, at => buckets * weights[at] - dealt[at] * weights.sum())
+    var next = 0
+    for at, amount in owed {
+      if amount > owed[next] { next = at }
+    }
+
+    dealt[next] += 1
+  }
+
+  dealt
+}
+
 test "the random plans use every part of the language, and many of them fit and many don't" {
   var rng = random.new(1), text = "", fitting = 0
   for _ in 0..100 {

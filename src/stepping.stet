@@ -1,0 +1,38 @@
+// Moves the clusters' counts a step toward their goal.
+//
+// Each list here has an item for each cluster of the plan.
+import ./fraction { Fraction }
+import ./rounding
+
+// Returns the counts after a step. `kept` is what the clusters hold apart from the `forced`
+// buckets, which all move, even if they exceed the step.
+pub fn advance(kept: [Size], forced: Size, goal: [Size], step: Size) -> List<Size> {
+  require kept.size == goal.size and kept.sum() + forced == goal.sum()
+
+  to_lose = excess(kept, goal)
+  to_gain = excess(goal, kept)
+  unforced = min(max(step - forced, 0), to_lose.sum())
+  lost = apportion(unforced, to_lose)
+  gained = apportion(forced + unforced, to_gain)
+  List.filled_by(goal.size, id => kept[id] - lost[id] + gained[id])
+}
+
+// How far each of `counts` is above its item in `others`, or 0 if it isn't.
+pub fn excess(counts: [Size], others: [Size]) -> List<Size> {
+  require counts.size == others.size
+
+  List.filled_by(counts.size, id => max(counts[id] - others[id], 0))
+}
+
+// Divides `amount` in proportion to `needs`. The spares go to the largest remainders, and in a tie
+// to the first cluster, whatever it holds.
+fn apportion(amount: Size, needs: [Size]) -> List<Size> {
+  require amount <= needs.sum()
+
+  zeros = List<Size>.filled(needs.size, 0)
+  if amount == 0 { return zeros }
+
+  part = Fraction(amount).over(Fraction(needs.sum()))
+  shares = needs.map(need => part.times(Fraction(need)))
+  rounding.round_shares(shares, held: zeros, total: amount, send_spare: _ => true)
+}
