@@ -4,19 +4,28 @@ part proofs/compiler
 import ./assignment { has_counts, owned }
 import ./bucket_table { BucketTable }
 import ./flow { Flow }
-import ./plan { Cluster, Plan }
+import ./plan { BucketCount, Cluster, Plan }
 import ./promises
 import ./rounding
 import ./spares { Spares }
+import ./stepping
 
-// `counts` and the table's names follow the plan's list of clusters.
-pub data Compiled { flow: Flow, counts: List<Size>, next: BucketTable }
+// `goal`, `counts` and the table's names follow the plan's list of clusters.
+pub data Compiled {
+  flow: Flow,
+  goal: List<Size>,    // The shares, in whole buckets.
+  counts: List<Size>,  // What `next` has, which is the goal unless a step fell short of it.
+  forced: Size,        // How many buckets couldn't stay where they were.
+  next: BucketTable,
+}
+
+pub fn Compiled.still_to_move(self) -> Size { stepping.excess(@goal, @counts).sum() }
 
 // The previous table has `buckets` buckets, and the plan has another number.
 pub data WrongSize { buckets: Size }
 
-// `previous` is none for a first table.
-pub fn compile(input: Plan, previous: BucketTable?) -> Compiled {
+// `previous` is none for a first table, and `step` is none to go all the way at once.
+pub fn compile(input: Plan, previous: BucketTable?, step: BucketCount? = none) -> Compiled {
   claim if succeeds { promises.covers_every_bucket(input, result.next.by_bucket()) }
   claim if succeeds { promises.avoids_drained(input, result.next.by_bucket()) }
   claim if succeeds { promises.keeps_caps(input, result.next.by_bucket()) }
@@ -50,7 +59,12 @@ pub fn compile(input: Plan, previous: BucketTable?) -> Compiled {
   before = previous_owners(input, previous)
   var spares = Spares(input, poured.carried, poured.shares)
   held = count_held(input, before)
-  counts = rounding.round_shares(poured.shares, held, input.buckets, id => spares.send_one(id))
+  goal = rounding.round_shares(poured.shares, held, input.buckets, id => spares.send_one(id))
+
+  // Nobody holds a bucket of a first table, so all are forced, and it's written whole.
+  kept = List.filled_by(held.size, id => input.clusters[id].may_keep(held[id], input.buckets))
+  forced = input.buckets - kept.sum()
+  counts = if step is some(most) { stepping.advance(kept, forced, goal, most) } else { goal }
 
   next = BucketTable { names: input.cluster_names(), owners: assignment.assign(before, counts) }
   proof counts_by_name(input, next.owners, next.by_bucket(), counts)
@@ -58,7 +72,7 @@ pub fn compile(input: Plan, previous: BucketTable?) -> Compiled {
     fewest_by_name(input, before, was.by_bucket(), next.owners, next.by_bucket(), counts)
   }
 
-  Compiled { flow: poured, counts, next }
+  Compiled { flow: poured, goal, counts, forced, next }
 }
 
 // Says that each bucket's item in `ids` is the cluster that has its owner's name, if any has.

@@ -4,13 +4,13 @@ import ./model
 import ./plan_file
 
 // Tables are written here with a letter for each bucket.
-fn next_table(text: Str, previous: Str?) -> Text {
+fn next_table(text: Str, previous: Str?, step: BucketCount? = none) -> Text {
   was = previous.map(letters => {
     lines = List.filled_by(letters.size, bucket => "{bucket} {letters[bucket..bucket + 1]}\n")
     bucket_table.parse(lines.join(""))
   })
 
-  next = compile(plan_file.parse(text), was).next
+  next = compile(plan_file.parse(text), was, step).next
   next.owners.map(owner => next.names[owner]).join("")
 }
 
@@ -93,5 +93,62 @@ test "the clusters of any one rule are together less than a bucket from their sh
       for at in Set.of(sites) { error += F64(counts[at]) - shares[at] }
       expect error.abs() < 1.0 - 1e-6
     }
+  }
+}
+
+test "a first table is written whole, whatever the step" {
+  expect next_table(thirds(), none, step: 1) == "aaabbcc"
+}
+
+test "a cluster that's drained or not in the plan empties at once, and a leaving one by steps" {
+  expect next_table(thirds(b: "drained"), "abbbbbc", step: 1) == "aaaaccc"
+  expect next_table(thirds(), "axxxxxc", step: 1) == "aaabbcc"
+  expect next_table(thirds(b: "leaving"), "abbbbbc", step: 1) == "abbbbac"
+}
+
+test "a step brings a cluster down to its cap, even if it's leaving" {
+  expect next_table(thirds(b: each("cap 50%", "cap 50% leaving")), "abbbbbc", step: 1) == "abbbacc"
+}
+
+fn owner_names(rows: BucketTable) -> List<Text> { rows.owners.map(owner => rows.names[owner]) }
+
+// A table whose owners are a few of the sketch's sites, declared or not.
+fn random_table(edit rng: random.Rng, sketch: model.Sketch) -> BucketTable {
+  names = rng.sample(List.filled_by(sketch.sites.size, at => model.name_of(at)), 1 + rng.below(7))
+  owners = List<Size>.filled_by(sketch.buckets, _ => rng.below(names.size))
+  BucketTable { names, owners }
+}
+
+// Repeats one plan and step until the goal is reached.
+fn expect_steps_to_goal(sketch: model.Sketch, start: BucketTable, step: BucketCount) {
+  input = plan_file.parse(sketch.source())
+  goal = (compile(input, start) catch flow.DoesNotFit(_) { return }).counts
+  var current = copy start, ever_moved = Set<Int>(), announced: Int? = none
+  while announced != 0 {
+    compiled = compile(input, current, step)
+    (before, after) = (owner_names(current), owner_names(compiled.next))
+    kept = sketch.kept(before)
+    expect compiled.goal == goal and compiled.forced == sketch.buckets - kept.sum()
+    expect sketch.counts(after) == model.after_step(kept, goal, step)
+
+    moved = List.filled_by(after.size, at => Int(at)).filter(at => before[at] != after[at])
+    expect moved.size <= max(step, compiled.forced)
+    expect not moved.any(bucket => ever_moved.has(bucket))
+    if announced is some(left) { expect compiled.still_to_move() == max(left - step, 0) }
+
+    ever_moved.extend(moved)
+    announced = compiled.still_to_move()
+    current = compiled.next
+  }
+
+  expect sketch.counts(owner_names(current)) == goal
+}
+
+test "steps reach the first run's goal as announced, and move no bucket twice" (seed: u64) {
+  var rng = random.new(seed)
+  buckets = 1 + rng.below(40)
+  for sketch in [model.random_sketch(edit rng, buckets), model.random_ties(edit rng, buckets)] {
+    start = random_table(edit rng, sketch)
+    for step in [1, 1 + rng.below(buckets)] { expect_steps_to_goal(sketch, start, step) }
   }
 }

@@ -11,8 +11,10 @@ pub type Node = site(Int) | split(List<Part>) | fallback(List<Node>)
 // `weight` is in hundredths. If it's a percentage, so are the other weights of its split.
 pub data Part { weight: Int, is_percent: Bool = false, is_sliver: Bool, node: Node }
 
-// `limit` is the most buckets that `options` allow.
-pub data Site { options: Text, limit: Int }
+// `limit` is the most buckets that `options` allow in the goal, and `step_limit` on the way there.
+pub data Site { options: Text, limit: Int, step_limit: Int }
+
+fn Site.new(options: Str, limit: Int) -> Site { Site { options, limit, step_limit: limit } }
 
 // The plan only has the `declared` ones of `sites`, in that order.
 pub data Sketch { buckets: Int, sites: List<Site>, declared: List<Int>, top: Node }
@@ -32,6 +34,21 @@ pub fn random_fleet(edit rng: random.Rng, buckets: Int) -> Sketch {
   var sites = List<Site>()
   for _ in declared { sites.push(random_site(edit rng, buckets)) }
   Sketch { buckets, sites, declared, top: random_node(edit rng, declared, 4, false) }
+}
+
+// Makes a plan of even splits that share clusters, so that who holds a spare bucket often decides
+// who gets it.
+pub fn random_ties(edit rng: random.Rng, buckets: Int) -> Sketch {
+  declared = List.filled_by(names.size, at => Int(at))
+  regions = List.filled_by(1 + rng.below(3), _ => {
+    even_split(rng.sample(declared, 2 + rng.below(4)).map(at => Node.site(at)))
+  })
+
+  Sketch { buckets, sites: names.map(_ => Site("", buckets)), declared, top: even_split(regions) }
+}
+
+fn even_split(nodes: [Node]) -> Node {
+  :split(nodes.map(node => Part { weight: 100, is_sliver: false, node }))
 }
 
 // What an engineer may do to a plan between two runs.
@@ -84,10 +101,10 @@ fn Node.redirect(edit self, from: Int, to: Int) {
 fn random_site(edit rng: random.Rng, buckets: Int) -> Site {
   capped = random_cap(edit rng, buckets)
   match rng.below(16) {
-    0 => Site { options: "drained {capped.options}", limit: 0 }
-    1 => Site { options: "{capped.options} drained", limit: 0 }
-    2 => Site { options: "leaving {capped.options}", limit: 0 }
-    3 => Site { options: "{capped.options} leaving", limit: 0 }
+    0 => Site("drained {capped.options}", 0)
+    1 => Site("{capped.options} drained", 0)
+    2 => Site { options: "leaving {capped.options}", limit: 0, step_limit: capped.limit }
+    3 => Site { options: "{capped.options} leaving", limit: 0, step_limit: capped.limit }
     else => capped
   }
 }
@@ -96,9 +113,9 @@ fn random_cap(edit rng: random.Rng, buckets: Int) -> Site {
   count = rng.below(buckets + 1)
   percent = random_hundredths(edit rng, if rng.below(8) == 0 { 100 } else { 70 })
   match rng.below(5) {
-    0 => Site { options: "", limit: buckets }
-    1 => Site { options: "cap {count} buckets", limit: count }
-    else => Site { options: "cap {as_decimal(percent)}%", limit: buckets * percent / 10_000 }
+    0 => Site("", buckets)
+    1 => Site("cap {count} buckets", count)
+    else => Site("cap {as_decimal(percent)}%", buckets * percent / 10_000)
   }
 }
 
@@ -269,6 +286,17 @@ pub fn random_counts(edit rng: random.Rng, clusters: Int, total: Int) -> List<Si
   for _ in 1..clusters { cuts.push(rng.below(total + 1)) }
   cuts.sort()
   List.filled_by(clusters, at => cuts[at + 1] - cuts[at])
+}
+
+// How many of these buckets each declared cluster owns.
+pub fn Sketch.counts(self, owners: [Text]) -> List<Size> {
+  @declared.map(at => owners.count(owner => owner == name_of(at)))
+}
+
+// The same, without the buckets that are forced to move.
+pub fn Sketch.kept(self, owners: [Text]) -> List<Size> {
+  held = @counts(owners)
+  List.filled_by(held.size, place => min(held[place], @sites[@declared[place]].step_limit))
 }
 
 // The counts after a step. `kept` is what each cluster holds once its forced moves have left it.

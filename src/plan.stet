@@ -147,6 +147,12 @@ pub fn Cluster.limit(self, total: BucketCount) -> Size {
   if @cap is some(cap) { cap.in_buckets(total) } else { total }
 }
 
+// How many of the buckets that this cluster holds aren't forced to move at once.
+pub fn Cluster.may_keep(self, held: Size, total: BucketCount) -> Size {
+  if @status is :drained { return 0 }
+  if @cap is some(cap) { min(held, cap.in_buckets(total)) } else { held }
+}
+
 pub fn Cluster.is_full(self, share: Fraction, total: BucketCount) -> Bool {
   @cap is some(cap) and share == Fraction(cap.in_buckets(total))
 }

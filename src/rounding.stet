@@ -38,6 +38,9 @@ pub fn round_shares(
 
 // Puts the largest remainder first. In a tie, a cluster that already has the extra bucket comes
 // first, so that reordering a plan's lines moves nobody. After that, the plan's order decides.
+//
+// A step toward the result can only raise a cluster that won its tie, and lower one that lost. So
+// the goal stays the same from step to step.
 fn by_priority(shares: [Fraction], held: [Size]) -> List<Int> {
   remainders = shares.map(share => share.minus(Fraction(share.floor())))
   has_extra = List.filled_by(shares.size, cluster => held[cluster] > shares[cluster].floor())
