@@ -18,11 +18,12 @@ pub fn of_shares(input: Plan, compiled: Compiled) -> Text {
   var paragraphs = List<Text>()
   for id, cluster in input.clusters {
     share = compiled.flow.shares[id]
-    count = compiled.counts[id]
-    var text = "{cluster.name}: {plan.buckets_text(count)}\n"
+    (count, goal) = (compiled.counts[id], compiled.goal[id])
+    var text = "{cluster.name}: {plan.buckets_text(count)}"
+    text.add(if count == goal { "\n" } else { ", on the way to {goal}\n" })
     text.add(if by_cluster[id].is_empty() { "  No rule sends to it.\n" } else { by_cluster[id] })
     if obstacle(input, cluster, share) is some(reason) { text.add("  It {reason}.\n") }
-    if not share.is_whole() { text.add(describe_rounding(share, count)) }
+    if not share.is_whole() { text.add(describe_rounding(share, goal)) }
     paragraphs.push(text)
   }
 

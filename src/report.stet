@@ -5,11 +5,17 @@ import ./compiler { Compiled }
 import ./explanation
 import ./fraction { Fraction }
 import ./moves
-import ./plan { Cluster, Plan }
+import ./plan { BucketCount, Cluster, Plan }
 
-pub fn describe(input: Plan, previous: BucketTable?, compiled: Compiled) -> Text {
+pub fn describe(
+  input: Plan,
+  previous: BucketTable?,
+  compiled: Compiled,
+  step: BucketCount? = none,
+) -> Text {
   changes = if previous is some(was) {
-    describe_moves(input, was, compiled.next)
+    progress = step.map(most => describe_step(input, compiled, most)) else ""
+    describe_moves(input, was, compiled.next) + progress
   } else {
     "There's no previous table, so every bucket is new.\n"
   }
@@ -18,28 +24,37 @@ pub fn describe(input: Plan, previous: BucketTable?, compiled: Compiled) -> Text
   [summary(input, previous, compiled), reasons, changes].join("\n")
 }
 
+const goal_column = 5  // It's left out once the goal is reached.
+
 // A row for each cluster of the plan, and then for each that's only in the previous table.
 fn summary(input: Plan, previous: BucketTable?, compiled: Compiled) -> Text {
   held = previous?.counts_by_name() else Map<Text, Int>()
-  var rows: List<List<Text>> = [["cluster", "share", "buckets", "before", "change"]]
+  var rows: List<List<Text>> = [["cluster", "share", "buckets", "before", "change", "goal"]]
   for id, cluster in input.clusters {
     count = compiled.counts[id]
     share = compiled.flow.shares[id]
     before = held.get(cluster.name) else 0
-    rows.push(row(cluster.name, input.percent(share), count, before, status(input, cluster, share)))
+    note = status(input, cluster, share)
+    rows.push(row(cluster.name, input.percent(share), count, before, compiled.goal[id], note))
   }
 
   planned = Set.of(input.cluster_names())
   for name, before in held {
-    if not planned.has(name) { rows.push(row(name, "0%", 0, before, "not in the plan")) }
+    if not planned.has(name) { rows.push(row(name, "0%", 0, before, 0, "not in the plan")) }
   }
 
-  unicode.format_table(rows, [:left, :right, :right, :right, :right])
+  var alignments: List<unicode.Align> = [:left, :right, :right, :right, :right, :right]
+  if compiled.still_to_move() == 0 {
+    _ = alignments.remove(goal_column)
+    for edit cells in rows { _ = cells.remove(goal_column) }
+  }
+
+  unicode.format_table(rows, alignments)
 }
 
-fn row(name: Str, share: Str, count: Int, before: Int, note: Str) -> List<Text> {
+fn row(name: Str, share: Str, count: Int, before: Int, goal: Int, note: Str) -> List<Text> {
   change = if count > before { "+{count - before}" } else { "{count - before}" }
-  var cells: List<Text> = [name, share, "{count}", "{before}", change]
+  var cells: List<Text> = [name, share, "{count}", "{before}", change, "{goal}"]
   if not note.is_empty() { cells.push(note) }
   cells
 }
@@ -58,6 +73,23 @@ fn describe_moves(input: Plan, previous: BucketTable, next: BucketTable) -> Text
   for move in all_moves {
     ranges = moves.as_ranges(move.buckets)
     text.add("  {move.from} -> {move.to}: {plan.buckets_text(move.buckets.size)} ({ranges})\n")
+  }
+
+  text
+}
+
+fn describe_step(input: Plan, compiled: Compiled, step: BucketCount) -> Text {
+  var text = ""
+  if compiled.forced > step {
+    forced = plan.buckets_text(compiled.forced)
+    text.add("Forced: {forced}, which is more than the step of {step}.\n")
+  }
+
+  left = compiled.still_to_move()
+  if left > 0 {
+    amount = "{plan.buckets_text(left)} ({input.percent(Fraction(left))})"
+    steps = if left <= step { "1 more step" } else { "{left.ceil_div(step)} more steps" }
+    text.add("Still to move: {amount}, in {steps}.\n")
   }
 
   text

@@ -2,10 +2,10 @@ import ./bucket_table
 import ./compiler
 import ./plan_file
 
-fn report_on(text: Str, previous: Str?) -> Text {
+fn report_on(text: Str, previous: Str?, step: BucketCount? = none) -> Text {
   input = plan_file.parse(text)
   was = previous.map(lines => bucket_table.parse(lines))
-  describe(input, was, compiler.compile(input, was))
+  describe(input, was, compiler.compile(input, was, step), step)
 }
 
 const sample = """
@@ -58,4 +58,43 @@ test "the share that's shown is the exact one, and being rounded up to a cap isn
       Its exact share is 7/2 buckets (3.5), which is rounded up.
 
     """)
+}
+
+test "the notes and the rounding of an unfinished step describe the goal" {
+  text = "buckets 7\ncluster a cap 2 buckets\ncluster b\ncluster c\nsplit\n 9 a\n 2 b\n 1 c"
+  printed = report_on(text, all_with("b", 7), step: 1)
+  expect printed.starts_with("""
+    cluster     share  buckets  before  change  goal
+    a        ~28.571%        1       0      +1     2  full
+    b        ~47.619%        6       7      -1     3
+    c        ~23.810%        0       0       0     2
+
+    a: 1 bucket, on the way to 2
+
+    """)
+  expect printed.contains("which is rounded down.\n\nc: 0 buckets, on the way to 2\n")
+  expect printed.contains("which is rounded up.\n\nChanging owner")
+}
+
+fn all_with(owner: Str, buckets: Size) -> Text {
+  List.filled_by(buckets, bucket => "{bucket} {owner}\n").join("")
+}
+
+test "a step that reaches the goal is only mentioned if the forced moves exceed it" {
+  previous = all_with("b", 6)
+  expect report_on(sample, none, step: 1) == report_on(sample, none)
+  expect report_on(sample, previous, step: 6) == report_on(sample, previous)
+  expect report_on(sample, previous, step: 5)
+    == report_on(sample, previous) + "Forced: 6 buckets, which is more than the step of 5.\n"
+}
+
+test "a last step that's short counts as a step" {
+  (step, left) = each(
+    (1, "1999 buckets (99.95%), in 1999 more steps"),
+    (999, "1001 buckets (50.05%), in 2 more steps"),
+    (1000, "1000 buckets (50%), in 1 more step"),
+    (1999, "1 bucket (0.05%), in 1 more step"),
+  )
+  expect report_on("buckets 2000\ncluster a\ncluster b\na", all_with("b", 2000), step)
+    .ends_with(")\nStill to move: {left}.\n")
 }
