@@ -19,6 +19,8 @@ pub data Compiled {
   next: BucketTable,
 }
 
+pub fn Compiled.is_finished(self) -> Bool { @counts == @goal }
+
 pub fn Compiled.still_to_move(self) -> Size { stepping.excess(@goal, @counts).sum() }
 
 // The previous table has `buckets` buckets, and the plan has another number.

@@ -1,4 +1,4 @@
-// splits PLAN TABLE [--dry-run]
+// splits PLAN TABLE [--step SIZE] [--dry-run]
 //
 // This is the only module that touches files or prints.
 import cli
@@ -10,22 +10,24 @@ import ./bucket_table
 import ./compiler
 import ./explanation
 import ./flow
-import ./plan { Plan }
+import ./plan { BucketCount, Plan }
 import ./plan_file
 import ./promises
 import ./report
 import ./source
+import ./step_size { StepSize }
 
 // Compiles the traffic rules in PLAN into a bucket table, and explains each cluster's share. If
 // TABLE exists, it's the previous table, and is replaced by one that moves the fewest buckets.
 data Options {
   plan_file: cli.File,
   table_file: cli.File,
+  step: StepSize?,  // move only this many buckets, as in 50 or 2.5%, and exit with 4 if more remain
   is_dry_run: Bool,  // explain the new table, but don't write it
 }
 
 Options is cli.Cli {
-  plan_file as "PLAN", table_file as "TABLE", is_dry_run as "-n --dry-run"
+  plan_file as "PLAN", table_file as "TABLE", step as "--step SIZE", is_dry_run as "-n --dry-run"
 }
 
 // Only `run` changes a file, and only by `io.update`, which writes a draft and then publishes it.
@@ -42,8 +44,11 @@ claim before Disk.publish(_, _, _) { last build returned _ }
 table Problem | exit_code: u8 {
   refused     | 1
   bad_file    | 2
+  bad_step    | 2
   report_lost | 3
 }
+
+const unfinished_exit_code: u8 = 4
 
 type Failure { problem: Problem, message: Text }
 
@@ -66,19 +71,30 @@ fn wrong_size(found: Size, planned: Size) -> source.Mistake {
   source.Mistake { line: none, message: "{sizes}. To change the size, start a new table" }
 }
 
-data Output { table_text: Text, report: Text }
+fn step_in_buckets(step: StepSize, total: BucketCount) -> BucketCount {
+  step.in_buckets(total) else fail Failure {
+    problem: :bad_step,
+    message: "--step {step} is less than one bucket in a table of {total}",
+  }
+}
+
+// `is_finished` says that the new table has reached the goal.
+data Outcome { report: Text, is_finished: Bool }
+
+data Output { table_text: Text, outcome: Outcome }
 
 // `contents` is what the table's file holds, or none if it doesn't exist.
-fn build(input: Plan, file: Path, contents: [u8]?) -> Output {
+fn build(input: Plan, step: StepSize?, file: Path, contents: [u8]?) -> Output {
   claim if succeeds { promises.may_replace(input, contents, result.table_text) }
 
+  allowed = step.map(size => step_in_buckets(size, input.buckets))
   previous = contents.map(
     bytes => bucket_table.parse(decode(file, bytes))
   ) catch source.Mistake(e) {
     fail bad_file(file, e)
   }
 
-  compiled = compiler.compile(input, previous) catch e {
+  compiled = compiler.compile(input, previous, allowed) catch e {
     match e {
       flow.DoesNotFit(refusal) => fail Failure {
         problem: :refused,
@@ -88,7 +104,12 @@ fn build(input: Plan, file: Path, contents: [u8]?) -> Output {
     }
   }
 
-  Output { table_text: compiled.next.encode(), report: report.describe(input, previous, compiled) }
+  outcome = Outcome {
+    report: report.describe(input, previous, compiled, allowed),
+    is_finished: compiled.is_finished(),
+  }
+
+  Output { table_text: compiled.next.encode(), outcome }
 }
 
 // `file` is missing. Fails as a save would if that's because its folder is, but writes nothing.
@@ -102,8 +123,7 @@ fn check_folder(file: Path) {
   if io.exists(file) { _ = file_details.resolve_link(file) }
 }
 
-// Returns the report.
-fn run(options: Options) -> Text {
+fn run(options: Options) -> Outcome {
   // A dry run changes no file.
   claim if options.is_dry_run { io.update never called }
 
@@ -111,7 +131,7 @@ fn run(options: Options) -> Text {
   claim if succeeds and not options.is_dry_run { io.update returned _ }
 
   // The table is built for the plan that was read.
-  claim before build(input, _, _) { last read_plan returned read and identical(read, input) }
+  claim before build(input, _, _, _) { last read_plan returned read and identical(read, input) }
 
   plan_path = options.plan_file.path()
   var input = read_plan(plan_path)
@@ -119,31 +139,31 @@ fn run(options: Options) -> Text {
   if options.is_dry_run {
     contents = io.read(file) catch io.Error { reason: :missing, .. } {
       check_folder(file)
-      return build(input, file, none).report
+      return build(input, options.step, file, none).outcome
     }
 
-    return build(input, file, contents).report
+    return build(input, options.step, file, contents).outcome
   }
 
   // A pipe can only be read once, and waiting for it in a turn would hold up other runs.
   is_plain_file = io.stat(plan_path)?.kind is some(:file)
 
   // Runs take turns here, so each one's moves are counted from the table that it replaces.
-  var account = ""
+  var outcome = Outcome { report: "", is_finished: false }
   io.update(file, contents => {
     // What's saved keeps the rules, and its moves are counted from what the file holds.
     claim if succeeds { promises.may_replace(input, contents, result) }
 
     // A file is read again in this run's turn, so it's no older than the plan that made the table.
-    claim before build(_, _, _) { not is_plain_file or read_plan returned _ }
+    claim before build(_, _, _, _) { not is_plain_file or read_plan returned _ }
 
     if is_plain_file { input = read_plan(plan_path) }
-    output = build(input, file, contents)
-    account = output.report
+    output = build(input, options.step, file, contents)
+    outcome = output.outcome
     output.table_text.into_bytes()
   })
 
-  account
+  outcome
 }
 
 fn complain(problem: Problem, message: Str) -> u8 {
@@ -161,7 +181,7 @@ fn main() -> u8 {
   }
 
   options = cli.read<Options>("splits") catch e { return cli.report(e) }
-  account = run(options) catch e {
+  outcome = run(options) catch e {
     return match e {
       Failure(failure) => complain(failure.problem, failure.message)
       io.Error(error) => complain(:bad_file, "{error.unquoted()}")
@@ -169,9 +189,9 @@ fn main() -> u8 {
   }
 
   ending = if options.is_dry_run { "Dry run: nothing was written." } else { "The table is saved." }
-  io.write_stdout("{account}\n{ending}\n") catch e {
+  io.write_stdout("{outcome.report}\n{ending}\n") catch e {
     return complain(:report_lost, "the report was lost: {e.unquoted()}. {ending}")
   }
 
-  0
+  if outcome.is_finished { 0 } else { unfinished_exit_code }
 }

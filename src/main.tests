@@ -16,11 +16,18 @@ const old_table = "0 b\n1 a\n2 b\n3 b\n"
 fn with_tool(scene: fn()) {
   even = halves()
   drain = halves(b: "drained")
+  leave = halves(b: "leaving")
   too_big = halves(a: "cap 75%", b: "drained")
   scenarios.run(
     main,
     autostart: false,
-    files: [("even", even), ("drain", drain), ("too-big", too_big), ("table", old_table)],
+    files: [
+      ("even", even),
+      ("drain", drain),
+      ("leave", leave),
+      ("too-big", too_big),
+      ("table", old_table),
+    ],
     scene,
   )
 }
@@ -302,10 +309,55 @@ test "a report that nobody reads says that the table was saved" with scenarios {
   })
 }
 
+test "an unfinished step exits with 4, and the last one with 0" with scenarios {
+  with_tool(() => {
+    step = each("2", "50%", "74.9%")
+    expect run_command("leave table --step {step} --dry-run").exit_code == 4
+    expect read_file("table") == old_table
+    expect run_command("leave table --step {step}").exit_code == 4
+    expect read_file("table") == "0 b\n1 a\n2 a\n3 a\n"
+    for _ in 0..2 {
+      expect run_command("leave table --step {step}").exit_code == 0
+      expect read_file("table") == "0 a\n1 a\n2 a\n3 a\n"
+    }
+  })
+}
+
+test "an unfinished step whose report is lost exits with 3" with scenarios {
+  with_tool(() => {
+    process = start_command("leave table --step 1")
+    process.close_output()
+    expect process.wait_for_exit(1m) == 3
+    expect read_file("table") == "0 b\n1 a\n2 b\n3 a\n"
+  })
+}
+
+test "a wrong step is named, and nothing is written" with scenarios {
+  with_tool(() => {
+    step = each("", "0", "0%", "24.9%", "-1", "1.5", "half")
+    for arguments in ["even table", "even table -n", "even new", "even new -n", "too-big table"] {
+      result = run_command("{arguments} --step {step}")
+      expect result.exit_code == 2 and result.stdout == "" and result.stderr.contains("--step")
+      expect read_file("table") == old_table and read_file("new") is none
+    }
+  })
+}
+
+test "a step doesn't make a plan fit, even if a leaving cluster could hold the rest"
+    with scenarios {
+  with_tool(() => {
+    write_file("plan", halves(a: "cap 75%", b: each("drained", "leaving")))
+    refusal = run_command("plan table --step 1")
+    expect refusal.exit_code == 1 and read_file("table") == old_table
+    expect refusal == run_command("plan table")
+  })
+}
+
 table Concurrent | arguments: Str {
   even           | "even table"
   drain          | "drain table"
   dry_run        | "even table --dry-run"
+  step           | "leave table --step 1"
 }
 
 test "two commands at once act as if one ran after the other" (
@@ -352,7 +404,7 @@ test "however two runs overlap, the table follows the plan as it was last run" w
 }
 
 test "whatever fails, the table is the old one or the new one" with scenarios {
-  with_tool(() => check_all_or_nothing(each("even table", "even new")))
+  with_tool(() => check_all_or_nothing(each("even table", "even new", "leave table --step 1")))
 }
 
 // Returns the owners in the table's file, without the help of the program's parser.

@@ -44,7 +44,7 @@ fn summary(input: Plan, previous: BucketTable?, compiled: Compiled) -> Text {
   }
 
   var alignments: List<unicode.Align> = [:left, :right, :right, :right, :right, :right]
-  if compiled.still_to_move() == 0 {
+  if compiled.is_finished() {
     _ = alignments.remove(goal_column)
     for edit cells in rows { _ = cells.remove(goal_column) }
   }
