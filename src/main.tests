@@ -825,3 +825,39 @@ test "every rule holds as clusters join, leave and change places" (seed: u64, ed
     }
   })
 }
+
+// Takes one step on the table called "live", and compares it with a run that has no step.
+fn expect_step_follows(sketch: model.Sketch, step: Int) {
+  write_file("plan", sketch.source())
+  write_file("whole", read_file("live") else panic("there's a table"))
+  before = saved_owners("live")
+  whole = run_command("plan whole")
+  result = run_command("plan live --step {step}")
+  after = saved_owners("live")
+  if whole.exit_code != 0 {
+    expect result == whole and after == before
+    return
+  }
+
+  (kept, goal) = (sketch.kept(before), sketch.counts(saved_owners("whole")))
+  expect sketch.counts(after) == model.after_step(kept, goal, step)
+  expect sketch.kept(after).sum() == sketch.buckets
+  expect result.exit_code == if sketch.counts(after) == goal { 0 } else { 4 }
+  expect result.stdout.contains("\nStill to move: ") == (result.exit_code == 4)
+  expect result.stdout.contains("\nForced: ") == (sketch.buckets - kept.sum() > step)
+  expect_report_matches(result.stdout, sketch, before, after)
+}
+
+test "the plan may change between steps" (seed: u64, edits: Edits) with scenarios {
+  var rng = random.new(seed)
+  buckets = 1 + rng.below(40)
+  var sketch = model.random_sketch(edit rng, buckets)
+  while sketch.shares() is none { sketch.apply(:rewrite, edit rng) }
+  with_tool(() => {
+    write_table("live", [("a", buckets)])
+    for change in edits {
+      expect_step_follows(sketch, 1 + rng.below(5))
+      sketch.apply(change, edit rng)
+    }
+  })
+}
