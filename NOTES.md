@@ -29,6 +29,6 @@
 - A cluster that no rule names is allowed, and gets nothing. A rule that names an undeclared cluster is an error.
 - Of several wrong labels, the first in the file is reported. Any other mistake in the plan is reported before them.
 - When a split's percentages don't add up to 100%, the message gives their exact sum, with every digit that it needs.
-- A step is written as a plan's numbers are, so `+5`, `5.0` and `.5%` are refused. But a percentage may be above 100%.
+- A step is written as a plan's numbers are, so `+5`, `5.0` and `.5%` are refused, as are more than 5,000 digits. But a percentage may be above 100%.
 - A step under one bucket is refused even for a first table, and is reported before a plan that doesn't fit.
 - `buckets`, `cluster`, `fallback`, `sliver` and `split` can't name a cluster.

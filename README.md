@@ -6,6 +6,7 @@ Build it with `stet build`, which writes tmp/main. Put that on your PATH as `spl
 
     splits PLAN TABLE              # replaces TABLE, or creates it
     splits PLAN TABLE --dry-run    # prints the same report, and writes nothing
+    splits PLAN TABLE --step 50    # moves only 50 buckets, unless more are forced
 
 TABLE has a line such as `17 us-east` for each bucket, in order from 0. It's replaced in one step, and runs on the same table take turns. Each uses PLAN as it is when its turn comes, unless it's a pipe.
 
@@ -60,6 +61,40 @@ The second report has a paragraph like us-west's for each cluster:
 
 A `~` marks a number that's rounded for display.
 
+## Moving in steps
+`--step 50` allows 50 buckets to move. `--step 2.5%` is a part of the whole table, rounded down. A step has to be at least one bucket, and may exceed the table. The run exits with 4 until it reaches its *goal*, which is the counts that it would give without `--step`. So this restores us-east from the example, by 5% a minute:
+
+    while
+      splits examples/world.plan world.table --step 5%
+      code=$?
+      [ "$code" -eq 4 ]
+    do
+      sleep 60
+    done
+    [ "$code" -eq 0 ]  # Any other code is a failure.
+
+The first of its eight reports has the counts and moves of that step. Its shares, notes and explanations describe the goal.
+
+    cluster   share  buckets  before  change  goal
+    us-east     40%       50       0     +50   400
+    us-west     20%      287     300     -13   200
+    eu-west   39.5%      395     395       0   395
+    trial      0.5%        5       5       0     5
+    overflow     0%      263     300     -37     0
+
+    us-east: 50 buckets, on the way to 400
+    ...
+    Changing owner: 50 buckets (5%)
+      overflow -> us-east: 37 buckets (363-399)
+      us-west -> us-east: 13 buckets (587-599)
+    Still to move: 350 buckets (35%), in 7 more steps.
+
+Only the table is remembered, so the plan may change on the way. A first table is written whole.
+
+Some moves are *forced*: every bucket of a cluster that's drained or not in the plan, and whatever a cluster holds above its cap. They count toward the step, and all happen even if they exceed it, which the report then says. To empty a cluster step by step, mark it `leaving` in place of `drained`. It can't be both.
+
+The rest of the step is taken from the clusters above their goals, in proportion to what each has still to lose. All the moving buckets go to those below their goals, in proportion to what each lacks. Both times the spares go to the largest remainders, and a tie to the cluster that's declared first.
+
 ## Plans
 A plan has its `buckets` and `cluster` lines, and then one rule. A rule's branches are indented below it with spaces. `#` begins a comment. Names have ASCII letters, digits and `- _ . :`.
 
@@ -85,6 +120,7 @@ Each exact share is rounded down, and the spare buckets go to the largest remain
 | 1 | The plan doesn't fit. Nothing was written. |
 | 2 | The arguments, the plan or the previous table are wrong, or a file couldn't be read or written. |
 | 3 | The report couldn't be printed. Unless it was a dry run, the table was saved. |
+| 4 | The step didn't reach the goal, so run it again. Unless it was a dry run, the table was saved. |
 | 102 | Memory ran out. The table is the old one or the new one. |
 
 ## What's proved, and what isn't

@@ -23,3 +23,10 @@ printf 'buckets 16777216\ncluster a\ncluster b\nsplit\n 1 a\n 1 b\n' > plan
 "$PROGRAM" plan table > report
 grep -qF 'a -> b: 8388608 buckets (8388608-16777215)' report
 [ "$(grep -c ' b$' table)" = 8388608 ]
+
+printf 'buckets 16777216\ncluster a leaving\ncluster b\nb\n' > plan
+code=0
+"$PROGRAM" plan table --step 12.5% > report || code=$?
+[ "$code" = 4 ]
+grep -qF 'Still to move: 6291456 buckets (37.5%), in 3 more steps.' report
+[ "$(grep -c ' a$' table)" = 6291456 ]
