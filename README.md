@@ -124,33 +124,38 @@ Each exact share is rounded down, and the spare buckets go to the largest remain
 | 102 | Memory ran out. The table is the old one or the new one. |
 
 ## What's proved, and what isn't
-The proofs start from the plan as it was parsed, and from the bytes of the previous table. They end at the bytes that are written. src/promises.stet states the rules for tables, and src/plan.stet the one for labels.
+The proofs start from the plan and the step as they were parsed, and from the bytes of the previous table. They end at the bytes that are written. src/promises.stet states the rules for tables, and src/plan.stet the one for labels.
 
 **Proved,** of the text of every table that's saved:
 - Every bucket has exactly one destination, which is the name of a cluster of the plan.
 - It has at most 16777216 buckets.
 - A drained cluster gets no bucket, and no cluster exceeds its cap. A percentage is compared exactly, with no rounding. So a plan that can't fit is never saved.
 - No other table that gives each name as many buckets changes fewer owners from the file that it replaces.
-- Each cluster's count is less than one bucket away from its exact share, as the program computed it. That the share is the one that the rules give is only tested.
+- Unless it's an unfinished step, each cluster's count is less than one bucket away from its exact share, as the program computed it, and a leaving cluster has no bucket. That the share is the one that the rules give is only tested.
+- After an unfinished step, each cluster's count is that near, or lies between what it was and its share. A leaving cluster never grows.
+- With `--step`, no more buckets change owner than the step or the forced moves, whichever is more.
 - It reads back as the same owners, and it only replaces a file that's a table of the same size.
 
 **Proved,** of the command:
 - It writes no bytes to a file but those of such a table, and replaces nothing unless it has built one. So a refusal, or a mistake in the plan or the previous table, leaves the table alone.
-- A dry run writes no file. Any other run of a plan that exits with 0 has saved its table.
+- A dry run writes no file. Any other run of a plan that exits with 0 or 4 has saved its table.
+- An unfinished step never exits with 0, and no other run of a plan exits with 4. A first table, or one that's saved without `--step`, is always finished.
 
 **Proved,** of every plan that's accepted: a rule whose label is a cluster's name has a line below it that sends to that cluster.
 
 It's also proved that adding, subtracting, multiplying, dividing and rounding fractions are exact, and that a percentage cap allows every whole bucket that fits in it.
 
 **Checked on every run,** before anything is written. The proofs rely on these checks, and a run that failed one would stop with a panic:
-- The counts add up to the size of the table.
+- The counts add up to the size of the table, and a step's parts to the buckets that it moves.
 - Canceling a common factor keeps a fraction's value.
 
 **Only tested:**
 - The exact shares, and that a plan which fits isn't refused. They're compared with a model that sends traffic drop by drop, on random plans that use the whole language, and whose clusters join, leave and change places between runs.
-- That a plan's caps, drains, labels and rules are parsed as they were written.
+- That a plan's caps, drains, leaving clusters, labels and rules are parsed as they were written, and so is `--step`.
 - That a good label or size isn't refused, and what the message about a mistake says.
 - That a sliver doesn't grow, and that rounding keeps a whole region or sliver less than a bucket from its share.
+- That a step moves as many buckets as it may, and divides them in proportion. Its counts are compared with a model's, on random plans that change between steps.
+- That repeating one plan and step reaches the first run's goal in the steps announced, and moves no bucket twice.
 - Who gets the spare buckets, and which buckets a cluster keeps.
 - The report, whose counts and moves are compared with the saved tables.
 - That a dry run fails as the real run does when the table's folder is missing.

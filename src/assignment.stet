@@ -34,10 +34,19 @@ pub spec fn moves_fewest(previous: [Size?], owners: [Size], counts: [Size]) -> B
   }
 }
 
+// Says that `gains` is how many more buckets each cluster gets than it had.
+pub spec fn are_gains(previous: [Size?], counts: [Size], gains: [Size]) -> Bool {
+  gains.size == counts.size
+    and every cluster, gain in gains { gain == max(counts[cluster] - held(previous, cluster), 0) }
+}
+
 pub fn assign(previous: [Size?], counts: [Size]) -> List<Size> {
   require counts.sum() == previous.size
   claim has_counts(result, previous.size, counts)
   claim moves_fewest(previous, result, counts)
+  claim every gains: List<Size> {
+    if are_gains(previous, counts, gains) { moved(previous, result) <= gains.sum() }
+  }
 
   var wanted = copy counts
   kept = keep_buckets(previous, edit wanted)

@@ -35,8 +35,21 @@ pub fn compile(input: Plan, previous: BucketTable?, step: BucketCount? = none) -
     promises.moves_fewest(was.by_bucket(), result.next.by_bucket())
   }
 
-  claim if succeeds {
+  // Only a step from a previous table may fall short of the goal.
+  claim if succeeds and (step is none or previous is none) { result.is_finished() }
+  claim if succeeds and result.is_finished() {
     promises.follows_shares(input, result.flow.shares, result.next.by_bucket())
+      and promises.avoids_leaving(input, result.next.by_bucket())
+  }
+
+  claim if succeeds and previous is some(was) {
+    promises.approaches_shares(input, result.flow.shares, was.by_bucket(), result.next.by_bucket())
+      and promises.never_grows_leaving(input, was.by_bucket(), result.next.by_bucket())
+  }
+
+  claim if succeeds and previous is some(was) and step is some(most) {
+    result.forced == promises.forced_moves(input, was.by_bucket())
+      and promises.changes(was.by_bucket(), result.next.by_bucket()) <= max(most, result.forced)
   }
 
   // The shares are the ones that the rules give, and nothing else is a reason to refuse a plan.
@@ -63,15 +76,22 @@ pub fn compile(input: Plan, previous: BucketTable?, step: BucketCount? = none) -
   held = count_held(input, before)
   goal = rounding.round_shares(poured.shares, held, input.buckets, id => spares.send_one(id))
 
-  // Nobody holds a bucket of a first table, so all are forced, and it's written whole.
   kept = List.filled_by(held.size, id => input.clusters[id].may_keep(held[id], input.buckets))
   forced = input.buckets - kept.sum()
-  counts = if step is some(most) { stepping.advance(kept, forced, goal, most) } else { goal }
+  counts = if previous is not none and step is some(most) {
+    stepping.advance(kept, forced, goal, most)
+  } else {
+    goal
+  }
 
   next = BucketTable { names: input.cluster_names(), owners: assignment.assign(before, counts) }
   proof counts_by_name(input, next.owners, next.by_bucket(), counts)
   proof if previous is some(was) {
     fewest_by_name(input, before, was.by_bucket(), next.owners, next.by_bucket(), counts)
+    held_by_name(input.clusters, before, was.by_bucket())
+    forced_by_name(input, was.by_bucket(), kept)
+    moves_agree(input.clusters, before, was.by_bucket(), next.owners, next.by_bucket())
+    prove assignment.are_gains(before, counts, stepping.excess(counts, kept))
   }
 
   Compiled { flow: poured, goal, counts, forced, next }
@@ -99,6 +119,9 @@ fn previous_owners(input: Plan, previous: BucketTable?) -> List<Size?> {
 }
 
 fn count_held(input: Plan, before: [Size?]) -> List<Size> {
+  claim result.size == input.clusters.size
+  claim every id, count in result { count == assignment.held(before, id) }
+
   var held = List<Size>.filled(input.clusters.size, 0)
   for owner in before {
     if owner is some(cluster) { held[cluster] += 1 }

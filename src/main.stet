@@ -85,7 +85,9 @@ data Output { table_text: Text, outcome: Outcome }
 
 // `contents` is what the table's file holds, or none if it doesn't exist.
 fn build(input: Plan, step: StepSize?, file: Path, contents: [u8]?) -> Output {
-  claim if succeeds { promises.may_replace(input, contents, result.table_text) }
+  claim if succeeds {
+    promises.may_replace(input, step, contents, result.table_text, result.outcome.is_finished)
+  }
 
   allowed = step.map(size => step_in_buckets(size, input.buckets))
   previous = contents.map(
@@ -133,6 +135,11 @@ fn run(options: Options) -> Outcome {
   // The table is built for the plan that was read.
   claim before build(input, _, _, _) { last read_plan returned read and identical(read, input) }
 
+  // It's the table that was built that says whether the goal is reached.
+  claim if succeeds {
+    last build returned output and result.is_finished == output.outcome.is_finished
+  }
+
   plan_path = options.plan_file.path()
   var input = read_plan(plan_path)
   file = options.table_file.path()
@@ -152,7 +159,9 @@ fn run(options: Options) -> Outcome {
   var outcome = Outcome { report: "", is_finished: false }
   io.update(file, contents => {
     // What's saved keeps the rules, and its moves are counted from what the file holds.
-    claim if succeeds { promises.may_replace(input, contents, result) }
+    claim if succeeds {
+      promises.may_replace(input, options.step, contents, result, outcome.is_finished)
+    }
 
     // A file is read again in this run's turn, so it's no older than the plan that made the table.
     claim before build(_, _, _, _) { not is_plain_file or read_plan returned _ }
@@ -172,12 +181,21 @@ fn complain(problem: Problem, message: Str) -> u8 {
 }
 
 fn main() -> u8 {
-  // Once the arguments are accepted, an exit code of 0 means that the run succeeded.
-  claim if result == 0 { run returned _ or cli.read<Options> failed _ }
+  // Once the arguments are accepted, an exit code of 0 means that the run succeeded and reached its
+  // goal, and 4 that it succeeded and didn't.
+  claim if result == 0 {
+    (last run returned done and done.is_finished) or cli.read<Options> failed _
+  }
 
-  // `--dry-run` reaches `run` as it was given.
+  claim if result == 4 {
+    (last run returned done and not done.is_finished) or cli.read<Options> failed _
+  }
+
+  // `--dry-run` and `--step` reach `run` as they were given.
   claim before run(options) {
-    last cli.read<Options> returned given and given.is_dry_run == options.is_dry_run
+    last cli.read<Options> returned given
+      and given.is_dry_run == options.is_dry_run
+      and identical(given.step, options.step)
   }
 
   options = cli.read<Options>("splits") catch e { return cli.report(e) }

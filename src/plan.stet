@@ -147,8 +147,26 @@ pub fn Cluster.limit(self, total: BucketCount) -> Size {
   if @cap is some(cap) { cap.in_buckets(total) } else { total }
 }
 
-// How many of the buckets that this cluster holds aren't forced to move at once.
+// Says that this cluster may hold `count` buckets on the way to its goal.
+pub spec fn Cluster.may_hold(self, count: Int, total: Int) -> Bool {
+  if @status is :drained { return count <= 0 }
+  if @cap is some(cap) { cap.allows(count, total) } else { true }
+}
+
+// How many of `held` buckets this cluster isn't forced to give up at once, in a table of `total`.
+pub spec fn Cluster.unforced(self, held: Int, total: Int) -> Int {
+  if @status is :drained { return 0 }
+  match @cap {
+    none => held
+    some(:buckets(most)) => min(held, most)
+    some(:percent(percent)) => min(held, percent.top() * total / (100 * percent.bottom()))
+  }
+}
+
 pub fn Cluster.may_keep(self, held: Size, total: BucketCount) -> Size {
+  claim result == @unforced(held, total)
+  claim result <= held and @may_hold(result, total)
+
   if @status is :drained { return 0 }
   if @cap is some(cap) { min(held, cap.in_buckets(total)) } else { held }
 }

@@ -22,10 +22,38 @@ pub StepSize is FromText {
   }
 }
 
+// Says that moving `count` buckets, in a table of `total`, is within this step. Nothing is rounded.
+pub spec fn StepSize.allows(self, count: Int, total: Int) -> Bool {
+  if @is_percent {
+    return 100 * count * @amount.bottom() <= @amount.top() * total
+  }
+
+  count * @amount.bottom() <= @amount.top()
+}
+
 // How many buckets may move in a table of `total`, or none if that's less than one. A step that
 // exceeds the table lets all of them move.
 pub fn StepSize.in_buckets(self, total: BucketCount) -> BucketCount? {
-  whole_table = Fraction(total)
-  exact = if @is_percent { @amount.times(whole_table).over(Fraction(100)) } else { @amount }
-  if exact.is_below(whole_table) { BucketCount.of(exact.floor()) } else { total }
+  claim every count in 0..=total { @allows(count, total) == (count <= (result else 0)) }
+
+  exact = @exact_buckets(total)
+  if exact.is_below(Fraction(total)) { BucketCount.of(exact.floor()) } else { total }
+}
+
+fn StepSize.exact_buckets(self, total: BucketCount) -> Fraction {
+  claim every count: Size {
+    @allows(count, total) == (count * result.bottom() <= result.top())
+  }
+
+  if not @is_percent { return @amount }
+  hundredths = @amount.times(Fraction(total))
+  exact = hundredths.over(Fraction(100))
+  prove every count: Size {
+    @allows(count, total) == (count * exact.bottom() <= exact.top())
+  } by {
+    fraction.compares_as(hundredths, @amount.top() * total, @amount.bottom(), 100 * count, 1)
+    fraction.compares_as(exact, hundredths.top(), hundredths.bottom() * 100, count, 1)
+  }
+
+  exact
 }

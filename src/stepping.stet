@@ -9,6 +9,13 @@ import ./rounding
 pub fn advance(kept: [Size], forced: Size, goal: [Size], step: Size) -> List<Size> {
   require kept.size == goal.size and kept.sum() + forced == goal.sum()
 
+  // No cluster passes its goal or moves away from it.
+  claim result.size == goal.size
+  claim every id, count in result { min(kept[id], goal[id]) <= count <= max(kept[id], goal[id]) }
+
+  // Every bucket that moves is one that a cluster gains.
+  claim excess(result, kept).sum() <= max(step, forced)
+
   to_lose = excess(kept, goal)
   to_gain = excess(goal, kept)
   unforced = min(max(step - forced, 0), to_lose.sum())
@@ -20,6 +27,8 @@ pub fn advance(kept: [Size], forced: Size, goal: [Size], step: Size) -> List<Siz
 // How far each of `counts` is above its item in `others`, or 0 if it isn't.
 pub fn excess(counts: [Size], others: [Size]) -> List<Size> {
   require counts.size == others.size
+  claim result.size == counts.size
+  claim every id, above in result { above == max(counts[id] - others[id], 0) }
 
   List.filled_by(counts.size, id => max(counts[id] - others[id], 0))
 }
@@ -28,11 +37,18 @@ pub fn excess(counts: [Size], others: [Size]) -> List<Size> {
 // to the first cluster, whatever it holds.
 fn apportion(amount: Size, needs: [Size]) -> List<Size> {
   require amount <= needs.sum()
+  claim result.size == needs.size and result.sum() == amount
+  claim every id, need in needs { result[id] <= need }
 
   zeros = List<Size>.filled(needs.size, 0)
   if amount == 0 { return zeros }
 
   part = Fraction(amount).over(Fraction(needs.sum()))
   shares = needs.map(need => part.times(Fraction(need)))
+  prove part.is_within(1)
+  prove every id, need in needs { shares[id].is_within(need) } by {
+    fraction.compares_as(shares[id], part.top() * need, part.bottom(), need, 1)
+  }
+
   rounding.round_shares(shares, held: zeros, total: amount, send_spare: _ => true)
 }

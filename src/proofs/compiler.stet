@@ -21,7 +21,7 @@ proof fn counts_agree(clusters: [Cluster], ids: [Size], owners: [[u8]], id: Int)
 
 spec fn are_allowed(input: Plan, counts: [Size]) -> Bool {
   counts.size == input.clusters.size
-    and every id, cluster in input.clusters { cluster.may_have(counts[id], input.buckets) }
+    and every id, cluster in input.clusters { cluster.may_hold(counts[id], input.buckets) }
 }
 
 proof fn counts_by_name(input: Plan, ids: [Size], owners: [[u8]], counts: [Size]) {
@@ -88,4 +88,23 @@ proof fn fewest_by_name(
     prove has_counts(rival_ids, was.size, counts)         // So the rival has the same counts.
     moves_agree(clusters, was, before, rival_ids, rival)  // So `assign`'s claim covers this rival.
   }
+}
+
+proof fn held_by_name(clusters: [Cluster], was: [Size?], before: [[u8]]) {
+  decreases was.size
+  require is_matched(clusters, was, before)
+  claim every id, cluster in clusters { before.count_of(cluster.name) == assignment.held(was, id) }
+
+  if was.size > 0 {
+    held_by_name(clusters, was[..was.size - 1], before[..was.size - 1])
+  }
+}
+
+proof fn forced_by_name(input: Plan, before: [[u8]], kept: [Size]) {
+  require kept.size == input.clusters.size
+  require every id, cluster in input.clusters {
+    kept[id] == cluster.unforced(before.count_of(cluster.name), input.buckets)
+  }
+
+  claim promises.forced_moves(input, before) == before.size - kept.sum()
 }
