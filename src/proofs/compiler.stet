@@ -30,10 +30,6 @@ proof fn counts_by_name(input: Plan, ids: [Size], owners: [[u8]], counts: [Size]
   claim every id, cluster in input.clusters { owners.count_of(cluster.name) == counts[id] }
   claim promises.covers_every_bucket(input, owners)
   claim promises.avoids_drained(input, owners) and promises.keeps_caps(input, owners)
-
-  prove every id, cluster in input.clusters {
-    owners.count_of(cluster.name) == counts[id] and owners.has(cluster.name) == (counts[id] > 0)
-  }
 }
 
 proof fn moves_agree(
@@ -79,7 +75,6 @@ proof fn fewest_by_name(
     }
   } by {
     rival_ids = positions(clusters, rival)
-    prove is_named(clusters, rival_ids, rival)
     prove every id, count in counts { owned(rival_ids, id) == count } by {
       counts_agree(clusters, ids, after, id)
       counts_agree(clusters, rival_ids, rival, id)  // Both tables have this name as often.
