@@ -95,6 +95,8 @@ Some moves are *forced*: every bucket of a cluster that's drained or not in the 
 
 The rest of the step is taken from the clusters above their goals, in proportion to what each has still to lose. All the moving buckets go to those below their goals, in proportion to what each lacks. Both times the spares go to the largest remainders, and a tie to the cluster that's declared first.
 
+So each cluster stays between what it had and its goal. The total of a region or a sliver may not: a sliver's new cluster can fill faster than its old one empties. Only a cap holds at every step.
+
 ## Plans
 A plan has its `buckets` and `cluster` lines, and then one rule. A rule's branches are indented below it with spaces. `#` begins a comment. Names have ASCII letters, digits and `- _ . :`.
 
