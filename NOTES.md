@@ -1,7 +1,7 @@
 # Notes
 
 ## Open questions
-- Does "each count lies between what it was and its goal" cover the total of a region or a sliver? It's taken to mean each cluster's count, since the proportions that a step has to follow only look at clusters. So on the way, a sliver of two clusters can hold more than it did or will: its new cluster may get forced buckets while its old one, which is leaving, still has all of its own. Only a cap is never passed.
+None.
 
 ## Rules that must always hold
 1. Every bucket has exactly one destination, and it's a cluster of my plan.
@@ -9,7 +9,7 @@
 3. No cluster gets more than its cap, not even by rounding, or for one step.
 4. A plan that can't fit is refused, and my table stays as it was.
 5. Only as many buckets change owner as the new counts require.
-6. Each cluster gets the exact share that my rules give it, rounded up or down to a whole bucket. So does each region or sliver as a whole. Only an unfinished step may leave one further away, and each cluster's count then lies between what it was and its goal.
+6. Each cluster gets the exact share that my rules give it, rounded up or down to a whole bucket. So does each region or sliver as a whole. Only an unfinished step may leave one further away, and each cluster's count then lies between what it was and its goal. A region's or a sliver's total may overshoot on the way.
 7. My table is never half written, and a dry run never touches it.
 8. A rule whose label is a cluster's name always has a line below it that sends to that cluster, or the plan is refused and my table stays as it was.
 9. A table has at most 16777216 buckets.
