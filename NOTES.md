@@ -1,7 +1,7 @@
 # Notes
 
 ## Open questions
-None.
+- What should happen when a kept bucket can't stay? Its cluster may be drained or gone from the plan, or its cap or share may be fewer buckets than it has kept, as a leaving cluster's is in the end. "A kept bucket stays with its cluster" then clashes with rules 1, 2, 3 and 6, and those win: as few kept buckets move as possible, and the report names them. The other choice is to refuse the plan, but then a forgotten `keep` line would block a drain, and leave every visitor on the drained cluster.
 
 ## Rules that must always hold
 1. Every bucket has exactly one destination, and it's a cluster of my plan.
@@ -15,11 +15,15 @@ None.
 9. A table has at most 16777216 buckets.
 10. No step moves more buckets than the step or the forced moves, whichever is more. A move is forced only if its cluster is drained, isn't in the plan, or holds more than its cap.
 11. The goal is the counts that the same run would give without `--step`. Repeating one plan and step reaches the first run's goal in the steps announced, and no bucket moves twice.
+12. A kept bucket stays with its cluster, in a whole run and in every step, unless the cluster's new count is less than the kept buckets that it had. Then the cluster is left with nothing but kept buckets.
+13. `keep` changes no share and no count, so adding or removing a line moves nothing by itself. A first table is the same with or without it.
 
 ## Other rules
 - A sliver shrinks with its split, and gets nothing if the other branches are all drained. So a plan can be refused while a sliver's cluster has room.
 - A plan fits only if its exact shares fit, and a sliver isn't rounded up to make it. With 1,024 buckets, `99% prod` at `cap 99%` beside `sliver 1% trial` is refused.
-- A cluster with too many buckets keeps its lowest ones. Freed buckets are handed out in rising order, to clusters in the order that they're declared.
+- A cluster with too many buckets gives up its highest that aren't kept, and only then its highest kept ones. Freed buckets are handed out in rising order, to clusters in the order that they're declared.
+- `keep` doesn't decide who gets a spare bucket, or which cluster a step takes from, even where that would save or delay a kept bucket's move.
+- A kept bucket that had to move is then kept with its new cluster.
 - Only the previous table is remembered, so a cluster that's drained and restored may get other buckets than it had.
 - Clusters are matched by name, with case. Renaming one moves all its buckets.
 - A share of less than a bucket may be rounded to none, and a sliver may be rounded up by less than a bucket. Only a cap is never passed.
@@ -31,4 +35,5 @@ None.
 - When a split's percentages don't add up to 100%, the message gives their exact sum, with every digit that it needs.
 - A step is written as a plan's numbers are, so `+5`, `5.0` and `.5%` are refused, as are more than 5,000 digits. But a percentage may be above 100%.
 - A step under one bucket is refused even for a first table, and is reported before a plan that doesn't fit.
+- `keep` with nothing after it is a rule that sends to the cluster of that name.
 - `buckets`, `cluster`, `fallback`, `sliver` and `split` can't name a cluster.
