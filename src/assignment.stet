@@ -49,12 +49,12 @@ pub fn assign(previous: [Size?], counts: [Size]) -> List<Size> {
   }
 
   var wanted = copy counts
-  kept = keep_buckets(previous, edit wanted)
-  owners = fill_gaps(kept, wanted)
+  staying = choose_staying(previous, edit wanted)
+  owners = fill_gaps(staying, wanted)
 
   // Only the gaps move. There are as many as the clusters still want, and any rival moves those
   // too.
-  proof only_gaps_move(previous, kept, owners)
+  proof only_gaps_move(previous, staying, owners)
   prove every rival: List<Size> {
     if has_counts(rival, previous.size, counts) { wanted.sum() <= moved(previous, rival) }
   } by {
@@ -64,11 +64,11 @@ pub fn assign(previous: [Size?], counts: [Size]) -> List<Size> {
   owners
 }
 
-spec fn gaps(kept: [Size?]) -> Int { kept.count(owner => owner is none) }
+spec fn gaps(staying: [Size?]) -> Int { staying.count(owner => owner is none) }
 
 // Lets each cluster keep its lowest buckets, up to the number that it wants. Takes those off
 // `wanted`, and leaves a gap for every other bucket.
-fn keep_buckets(previous: [Size?], edit wanted: List<Size>) -> List<Size?> {
+fn choose_staying(previous: [Size?], edit wanted: List<Size>) -> List<Size?> {
   claim result.size == previous.size and wanted.size == old wanted.size
   claim every bucket, owner in result {
     if owner is some(cluster) { previous[bucket] == cluster and cluster < wanted.size }
@@ -82,45 +82,45 @@ fn keep_buckets(previous: [Size?], edit wanted: List<Size>) -> List<Size?> {
   claim wanted.sum() + previous.size - gaps(result) == (old wanted).sum()
 
   spec counts = wanted
-  var kept = List<Size?>()
+  var staying = List<Size?>()
   for bucket, owner in previous {
-    invariant kept.size == bucket and wanted.size == counts.size
+    invariant staying.size == bucket and wanted.size == counts.size
 
     invariant every cluster, count in wanted {
       count == max(counts[cluster] - held(previous[..bucket], cluster), 0)
-        and count + held(kept, cluster) == counts[cluster]
+        and count + held(staying, cluster) == counts[cluster]
     }
 
-    invariant wanted.sum() + bucket - gaps(kept) == counts.sum()
+    invariant wanted.sum() + bucket - gaps(staying) == counts.sum()
 
     if owner is some(cluster) and wanted[cluster] > 0 {
       wanted[cluster] -= 1
-      kept.push(cluster)
+      staying.push(cluster)
     } else {
-      kept.push(none)
+      staying.push(none)
     }
   }
 
-  kept
+  staying
 }
 
 // Hands out the gaps in order, to the clusters that still want buckets.
-fn fill_gaps(kept: [Size?], wanted: [Size]) -> List<Size> {
-  proved require wanted.sum() == gaps(kept)
-  claim result.size == kept.size
+fn fill_gaps(staying: [Size?], wanted: [Size]) -> List<Size> {
+  proved require wanted.sum() == gaps(staying)
+  claim result.size == staying.size
   claim every bucket, owner in result {
-    if kept[bucket] is some(cluster) { owner == cluster } else { owner < wanted.size }
+    if staying[bucket] is some(cluster) { owner == cluster } else { owner < wanted.size }
   }
 
-  claim every cluster, count in wanted { owned(result, cluster) == held(kept, cluster) + count }
+  claim every cluster, count in wanted { owned(result, cluster) == held(staying, cluster) + count }
 
   var owners = List<Size>(), left = copy wanted, next: Size = 0
-  for bucket, owner in kept {
+  for bucket, owner in staying {
     invariant every cluster, count in left {
-      owned(owners, cluster) + count == held(kept[..bucket], cluster) + wanted[cluster]
+      owned(owners, cluster) + count == held(staying[..bucket], cluster) + wanted[cluster]
     }
 
-    invariant left.sum() + gaps(kept[..bucket]) == wanted.sum()
+    invariant left.sum() + gaps(staying[..bucket]) == wanted.sum()
 
     if owner is some(cluster) {
       owners.push(cluster)
@@ -134,14 +134,14 @@ fn fill_gaps(kept: [Size?], wanted: [Size]) -> List<Size> {
   owners
 }
 
-proof fn only_gaps_move(previous: [Size?], kept: [Size?], owners: [Size]) {
-  require previous.size == kept.size == owners.size
-  require every bucket, owner in kept { owner is none or previous[bucket] == owners[bucket] }
-  claim moved(previous, owners) <= gaps(kept)
+proof fn only_gaps_move(previous: [Size?], staying: [Size?], owners: [Size]) {
+  require previous.size == staying.size == owners.size
+  require every bucket, owner in staying { owner is none or previous[bucket] == owners[bucket] }
+  claim moved(previous, owners) <= gaps(staying)
 
-  if kept.size > 0 {
-    last = kept.size - 1
-    only_gaps_move(previous[..last], kept[..last], owners[..last])
+  if staying.size > 0 {
+    last = staying.size - 1
+    only_gaps_move(previous[..last], staying[..last], owners[..last])
   }
 }
 

@@ -76,10 +76,10 @@ pub fn compile(input: Plan, previous: BucketTable?, step: BucketCount? = none) -
   held = count_held(input, before)
   goal = rounding.round_shares(poured.shares, held, input.buckets, id => spares.send_one(id))
 
-  kept = List.filled_by(held.size, id => input.clusters[id].may_keep(held[id], input.buckets))
-  forced = input.buckets - kept.sum()
+  remaining = List.filled_by(held.size, id => input.clusters[id].may_keep(held[id], input.buckets))
+  forced = input.buckets - remaining.sum()
   counts = if previous is not none and step is some(most) {
-    stepping.advance(kept, forced, goal, most)
+    stepping.advance(remaining, forced, goal, most)
   } else {
     goal
   }
@@ -89,9 +89,9 @@ pub fn compile(input: Plan, previous: BucketTable?, step: BucketCount? = none) -
   proof if previous is some(was) {
     fewest_by_name(input, before, was.by_bucket(), next.owners, next.by_bucket(), counts)
     held_by_name(input.clusters, before, was.by_bucket())
-    forced_by_name(input, was.by_bucket(), kept)
+    forced_by_name(input, was.by_bucket(), remaining)
     moves_agree(input.clusters, before, was.by_bucket(), next.owners, next.by_bucket())
-    prove assignment.are_gains(before, counts, stepping.excess(counts, kept))
+    prove assignment.are_gains(before, counts, stepping.excess(counts, remaining))
   }
 
   Compiled { flow: poured, goal, counts, forced, next }

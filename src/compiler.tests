@@ -127,9 +127,9 @@ fn expect_steps_to_goal(sketch: model.Sketch, start: BucketTable, step: BucketCo
   while announced != 0 {
     compiled = compile(input, current, step)
     (before, after) = (owner_names(current), owner_names(compiled.next))
-    kept = sketch.kept(before)
-    expect compiled.goal == goal and compiled.forced == sketch.buckets - kept.sum()
-    expect sketch.counts(after) == model.after_step(kept, goal, step)
+    remaining = sketch.remaining(before)
+    expect compiled.goal == goal and compiled.forced == sketch.buckets - remaining.sum()
+    expect sketch.counts(after) == model.after_step(remaining, goal, step)
 
     moved = List.filled_by(after.size, at => Int(at)).filter(at => before[at] != after[at])
     expect moved.size <= max(step, compiled.forced)

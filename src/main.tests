@@ -839,12 +839,12 @@ fn expect_step_follows(sketch: model.Sketch, step: Int) {
     return
   }
 
-  (kept, goal) = (sketch.kept(before), sketch.counts(saved_owners("whole")))
-  expect sketch.counts(after) == model.after_step(kept, goal, step)
-  expect sketch.kept(after).sum() == sketch.buckets
+  (remaining, goal) = (sketch.remaining(before), sketch.counts(saved_owners("whole")))
+  expect sketch.counts(after) == model.after_step(remaining, goal, step)
+  expect sketch.remaining(after).sum() == sketch.buckets
   expect result.exit_code == if sketch.counts(after) == goal { 0 } else { 4 }
   expect result.stdout.contains("\nStill to move: ") == (result.exit_code == 4)
-  expect result.stdout.contains("\nForced: ") == (sketch.buckets - kept.sum() > step)
+  expect result.stdout.contains("\nForced: ") == (sketch.buckets - remaining.sum() > step)
   expect_report_matches(result.stdout, sketch, before, after)
 }
 

@@ -294,20 +294,21 @@ pub fn Sketch.counts(self, owners: [Text]) -> List<Size> {
 }
 
 // The same, without the buckets that are forced to move.
-pub fn Sketch.kept(self, owners: [Text]) -> List<Size> {
+pub fn Sketch.remaining(self, owners: [Text]) -> List<Size> {
   held = @counts(owners)
   List.filled_by(held.size, place => min(held[place], @sites[@declared[place]].step_limit))
 }
 
-// The counts after a step. `kept` is what each cluster holds once its forced moves have left it.
-pub fn after_step(kept: [Size], goal: [Size], step: Int) -> List<Size> {
-  above = List.filled_by(kept.size, at => max(kept[at] - goal[at], 0))
-  below = List.filled_by(kept.size, at => max(goal[at] - kept[at], 0))
-  forced = goal.sum() - kept.sum()
+// The counts after a step. `remaining` is what each cluster holds once its forced moves have left
+// it.
+pub fn after_step(remaining: [Size], goal: [Size], step: Int) -> List<Size> {
+  above = List.filled_by(remaining.size, at => max(remaining[at] - goal[at], 0))
+  below = List.filled_by(remaining.size, at => max(goal[at] - remaining[at], 0))
+  forced = goal.sum() - remaining.sum()
   var others = 0
   while forced + others < step and others < above.sum() { others += 1 }
   (taken, given) = (deal(others, above), deal(forced + others, below))
-  List.filled_by(kept.size, at => kept[at] - taken[at] + given[at])
+  List.filled_by(remaining.size, at => remaining[at] - taken[at] + given[at])
 }
 
 // Deals buckets one at a time, each to the first cluster that's furthest below its exact part.

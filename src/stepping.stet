@@ -4,24 +4,26 @@
 import ./fraction { Fraction }
 import ./rounding
 
-// Returns the counts after a step. `kept` is what the clusters hold apart from the `forced`
+// Returns the counts after a step. `remaining` is what the clusters hold apart from the `forced`
 // buckets, which all move, even if they exceed the step.
-pub fn advance(kept: [Size], forced: Size, goal: [Size], step: Size) -> List<Size> {
-  require kept.size == goal.size and kept.sum() + forced == goal.sum()
+pub fn advance(remaining: [Size], forced: Size, goal: [Size], step: Size) -> List<Size> {
+  require remaining.size == goal.size and remaining.sum() + forced == goal.sum()
 
   // No cluster passes its goal or moves away from it.
   claim result.size == goal.size
-  claim every id, count in result { min(kept[id], goal[id]) <= count <= max(kept[id], goal[id]) }
+  claim every id, count in result {
+    min(remaining[id], goal[id]) <= count <= max(remaining[id], goal[id])
+  }
 
   // Every bucket that moves is one that a cluster gains.
-  claim excess(result, kept).sum() <= max(step, forced)
+  claim excess(result, remaining).sum() <= max(step, forced)
 
-  to_lose = excess(kept, goal)
-  to_gain = excess(goal, kept)
+  to_lose = excess(remaining, goal)
+  to_gain = excess(goal, remaining)
   unforced = min(max(step - forced, 0), to_lose.sum())
   lost = apportion(unforced, to_lose)
   gained = apportion(forced + unforced, to_gain)
-  List.filled_by(goal.size, id => kept[id] - lost[id] + gained[id])
+  List.filled_by(goal.size, id => remaining[id] - lost[id] + gained[id])
 }
 
 // How far each of `counts` is above its item in `others`, or 0 if it isn't.

@@ -95,11 +95,11 @@ proof fn held_by_name(clusters: [Cluster], was: [Size?], before: [[u8]]) {
   }
 }
 
-proof fn forced_by_name(input: Plan, before: [[u8]], kept: [Size]) {
-  require kept.size == input.clusters.size
+proof fn forced_by_name(input: Plan, before: [[u8]], remaining: [Size]) {
+  require remaining.size == input.clusters.size
   require every id, cluster in input.clusters {
-    kept[id] == cluster.unforced(before.count_of(cluster.name), input.buckets)
+    remaining[id] == cluster.unforced(before.count_of(cluster.name), input.buckets)
   }
 
-  claim promises.forced_moves(input, before) == before.size - kept.sum()
+  claim promises.forced_moves(input, before) == before.size - remaining.sum()
 }
