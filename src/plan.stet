@@ -11,10 +11,12 @@ pub type BucketCount = Int where 1 <= it <= max_buckets
 pub type Plan {
   pub readonly buckets: BucketCount,
   pub readonly clusters: List<Cluster>,
+  pub readonly keeps: List<Keep>,
   pub readonly rules: List<Rule>,
 }
   claim has_good_names(@clusters)
   claim has_true_labels(@clusters, @rules)
+  claim every keep in @keeps { keep.last < @buckets }
 
 // A table knows a cluster only by its name, so that has to be its own, and safe to write on a line.
 pub spec fn has_good_names(clusters: [Cluster]) -> Bool {
@@ -51,11 +53,13 @@ pub spec fn leads_to(rules: [Rule], id: Int, cluster: Int) -> Bool {
 pub fn Plan.new(
   buckets: BucketCount,
   take clusters: List<Cluster>,
+  take keeps: List<Keep>,
   take rules: List<Rule>,
 ) -> Plan {
   proved require has_good_names(clusters), has_true_labels(clusters, rules)
+  proved require every keep in keeps { keep.last < buckets }
 
-  Plan { buckets, clusters, rules }
+  Plan { buckets, clusters, keeps, rules }
 }
 
 pub fn Plan.cluster_names(self) -> List<Text> { @clusters.map(cluster => cluster.name) }
@@ -68,6 +72,9 @@ pub fn Plan.percent(self, amount: Fraction) -> Text {
 pub fn buckets_text(count: Int) -> Text {
   if count == 1 { "1 bucket" } else { "{count} buckets" }
 }
+
+// The buckets that a `keep` line names. Both ends are included.
+pub data Keep { line: Int, first: Int, last: Int } where 0 <= first <= last
 
 // `name` is the cluster's for a rule that sends to one, and otherwise an optional label.
 pub data Rule { line: Int, name: Text?, action: Action }

@@ -1,6 +1,6 @@
 // Reads a plan. README.md describes the language.
 import ./fraction { Fraction }
-import ./plan { Action, Branch, BucketCount, Cap, Cluster, Plan, Rule, Status }
+import ./plan { Action, Branch, BucketCount, Cap, Cluster, Keep, Plan, Rule, Status }
 import ./source { Line, Mistake }
 
 const keywords: List<Text> = ["buckets", "cluster", "fallback", "sliver", "split"]
@@ -10,6 +10,7 @@ type Draft {
   buckets: BucketCount? = none,
   clusters: List<Cluster> = [],
   cluster_ids: Map<Text, Size> = Map(),
+  keeps: List<Keep> = [],
   rules: List<Rule> = [],
   nesting: List<Level> = [],  // The latest rule and those that it's inside, from the root down.
 }
@@ -32,23 +33,26 @@ pub fn parse(text: Str) -> Plan {
     fail whole_file("a plan needs a rule that says where traffic goes")
   }
 
+  check_keeps(draft.keeps, buckets)
   for rule in draft.rules {
     if problem_with(rule.action) is some(message) { fail Mistake { line: rule.line, message } }
   }
 
   draft.check_labels()
-  Plan(buckets, draft.clusters, draft.rules)
+  Plan(buckets, draft.clusters, draft.keeps, draft.rules)
 }
 
 fn whole_file(message: Str) -> Mistake { Mistake { line: none, message } }
 
 fn Draft.add(edit self, line: Line) {
   match line.words[0] {
-    "buckets" | "cluster" if not @rules.is_empty() => {
+    "keep" if line.words.size == 1 => @add_rule(line)  // This sends to a cluster called keep.
+    "buckets" | "cluster" | "keep" if not @rules.is_empty() => {
       fail line.mistake("'{line.words[0]}' lines come before the rules")
     }
     "buckets" => @set_buckets(line)
     "cluster" => @add_cluster(line)
+    "keep" => @keeps.push(parse_keep(line))
     else => @add_rule(line)
   }
 }
@@ -107,6 +111,29 @@ fn parse_cap(line: Line, words: [Str]) -> Cap? {
       :buckets(Size.of(count) else fail line.mistake("a table can't have {word} buckets"))
     }
     else => fail line.mistake("expected options such as 'cap 30%', 'cap 300 buckets' or 'drained'")
+  }
+}
+
+// keep BUCKET | keep FIRST-LAST
+fn parse_keep(line: Line) -> Keep {
+  wrong_form = line.mistake("expected a line such as 'keep 599' or 'keep 390-399'")
+  [_, word] = line.words else fail wrong_form
+  (start, end) = word.cut('-')
+  first = start.parse_digits(10) else fail wrong_form
+  last = (end else start).parse_digits(10) else fail wrong_form
+  if last < first { fail line.mistake("the range {word} runs backwards") }
+  Keep { line: line.number, first, last }
+}
+
+// This waits for the whole plan, since a `keep` line may come before the number of buckets.
+fn check_keeps(keeps: [Keep], buckets: BucketCount) {
+  claim succeeds == every keep in keeps { keep.last < buckets }
+
+  if keeps.first_where(keep => keep.last >= buckets) is some(outside) {
+    fail Mistake {
+      line: outside.line,
+      message: "there's no bucket {outside.last}: the table's last is {buckets - 1}",
+    }
   }
 }
 

@@ -150,6 +150,42 @@ test "mistakes in a branch" {
   expect mistake_in_rules("split\n sliver") == "5: a sliver needs a weight"
 }
 
+test "keep lines go anywhere before the rule, and may repeat or overlap" {
+  text = "keep 9\nbuckets 10\n keep 0-09 # all\ncluster a\nkeep\t3-3\nkeep 9\na"
+  expect parse(text).keeps == [
+    Keep { line: 1, first: 9, last: 9 },
+    Keep { line: 3, first: 0, last: 9 },
+    Keep { line: 5, first: 3, last: 3 },
+    Keep { line: 6, first: 9, last: 9 },
+  ]
+}
+
+test "a keep line names one bucket or one range" {
+  rest = each("a", "-1", "+1", "1-", "-", "1--2", "1-2-3", "1 2", "1,2", "1 - 2", "1.0", "5%")
+  expect mistake_in_rules("keep {rest}\na")
+    == "4: expected a line such as 'keep 599' or 'keep 390-399'"
+  expect mistake_in_rules("keep 4-3\na") == "4: the range 4-3 runs backwards"
+  expect mistake_in_rules("keep\na") == "4: no cluster is named 'keep'"
+}
+
+test "a kept bucket is in the table, even if its line comes before the size" {
+  expect mistake_in("keep 9\nkeep {each("10", "0-10")}\nkeep 11\n{declarations}a")
+    == "2: there's no bucket 10: the table's last is 9"
+  expect mistake_in_rules("keep 0-{each("9223372036854775807", "9".repeat(30))}\na")
+    .starts_with("4: ")
+}
+
+test "a keep line can't come after the rule has begun" {
+  rules = each("a\nkeep 1", "fallback\n keep 1\n a", "split\n keep 1-2\n 1 a")
+  expect mistake_in_rules(rules) == "5: 'keep' lines come before the rules"
+}
+
+test "a cluster or a label may be called keep" {
+  rules = each("keep", "fallback\n keep", "split\n 1 keep", "fallback keep\n keep")
+  parsed = parse("buckets 4\ncluster keep\nkeep 1\n{rules}")
+  expect parsed.keeps.size == 1 and parsed.rules.last()?.action == :send(0)
+}
+
 test "a sum keeps every digit, even of the longest percentage that can be read" {
   places = each("0".repeat(4996) + "1", "9".repeat(4997), "0009765625")
   expect mistake_in_rules("split\n 100% a\n 0.{places}% b")
@@ -204,6 +240,8 @@ test "a plan's other mistakes are reported before its labels" {
   expect mistake_in_rules("fallback a") == "4: this rule has no branches indented below it"
   expect mistake_in_rules("fallback a\n split\n  99% b")
     == "5: this split's percentages add up to 99%, not 100%"
+  expect mistake_in("buckets 1\ncluster a\ncluster b\nkeep 1\nfallback a\n b")
+    == "4: there's no bucket 1: the table's last is 0"
 }
 
 test "a plan is refused at its first misleading label, and for no other label" (seed: u64) {
@@ -224,6 +262,7 @@ const every_feature = """
   cluster a cap 12.5%
   cluster b cap 9 buckets drained
   cluster c # spare
+  keep 3-19
   split top
    99% fallback
     a
