@@ -40,8 +40,9 @@ pub spec fn are_gains(previous: [Size?], counts: [Size], gains: [Size]) -> Bool 
     and every cluster, gain in gains { gain == max(counts[cluster] - held(previous, cluster), 0) }
 }
 
-pub fn assign(previous: [Size?], counts: [Size]) -> List<Size> {
-  require counts.sum() == previous.size
+// `is_kept` marks the buckets that a cluster gives up last.
+pub fn assign(previous: [Size?], is_kept: [Bool], counts: [Size]) -> List<Size> {
+  require counts.sum() == previous.size and is_kept.size == previous.size
   claim has_counts(result, previous.size, counts)
   claim moves_fewest(previous, result, counts)
   claim every gains: List<Size> {
@@ -49,7 +50,7 @@ pub fn assign(previous: [Size?], counts: [Size]) -> List<Size> {
   }
 
   var wanted = copy counts
-  staying = choose_staying(previous, edit wanted)
+  staying = choose_staying(previous, is_kept, edit wanted)
   owners = fill_gaps(staying, wanted)
 
   // Only the gaps move. There are as many as the clusters still want, and any rival moves those
@@ -66,9 +67,9 @@ pub fn assign(previous: [Size?], counts: [Size]) -> List<Size> {
 
 spec fn gaps(staying: [Size?]) -> Int { staying.count(owner => owner is none) }
 
-// Lets each cluster keep its lowest buckets, up to the number that it wants. Takes those off
-// `wanted`, and leaves a gap for every other bucket.
-fn choose_staying(previous: [Size?], edit wanted: List<Size>) -> List<Size?> {
+// Leaves each cluster as many of its buckets as it wants: first those that are kept, and then the
+// others. Takes them off `wanted`, and leaves a gap for every other bucket.
+fn choose_staying(previous: [Size?], is_kept: [Bool], edit wanted: List<Size>) -> List<Size?> {
   claim result.size == previous.size and wanted.size == old wanted.size
   claim every bucket, owner in result {
     if owner is some(cluster) { previous[bucket] == cluster and cluster < wanted.size }
@@ -81,27 +82,26 @@ fn choose_staying(previous: [Size?], edit wanted: List<Size>) -> List<Size?> {
 
   claim wanted.sum() + previous.size - gaps(result) == (old wanted).sum()
 
-  spec counts = wanted
-  var staying = List<Size?>()
+  var staying = List<Size?>.filled(previous.size, none)
+  let_stay(previous, is_kept, edit staying, edit wanted, kept: true)
+  let_stay(previous, is_kept, edit staying, edit wanted, kept: false)
+  staying
+}
+
+// Goes up through the buckets of one kind, and lets each stay if its cluster still wants one.
+fn let_stay(
+  previous: [Size?],
+  is_kept: [Bool],
+  edit staying: List<Size?>,
+  edit wanted: List<Size>,
+  kept: Bool,
+) {
   for bucket, owner in previous {
-    invariant staying.size == bucket and wanted.size == counts.size
-
-    invariant every cluster, count in wanted {
-      count == max(counts[cluster] - held(previous[..bucket], cluster), 0)
-        and count + held(staying, cluster) == counts[cluster]
-    }
-
-    invariant wanted.sum() + bucket - gaps(staying) == counts.sum()
-
-    if owner is some(cluster) and wanted[cluster] > 0 {
+    if is_kept[bucket] == kept and owner is some(cluster) and wanted[cluster] > 0 {
       wanted[cluster] -= 1
-      staying.push(cluster)
-    } else {
-      staying.push(none)
+      staying[bucket] = cluster
     }
   }
-
-  staying
 }
 
 // Hands out the gaps in order, to the clusters that still want buckets.

@@ -84,7 +84,8 @@ pub fn compile(input: Plan, previous: BucketTable?, step: BucketCount? = none) -
     goal
   }
 
-  next = BucketTable { names: input.cluster_names(), owners: assignment.assign(before, counts) }
+  owners = assignment.assign(before, input.mark_kept(), counts)
+  next = BucketTable { names: input.cluster_names(), owners }
   proof counts_by_name(input, next.owners, next.by_bucket(), counts)
   proof if previous is some(was) {
     fewest_by_name(input, before, was.by_bucket(), next.owners, next.by_bucket(), counts)

@@ -110,6 +110,40 @@ test "a step brings a cluster down to its cap, even if it's leaving" {
   expect next_table(thirds(b: each("cap 50%", "cap 50% leaving")), "abbbbbc", step: 1) == "abbbacc"
 }
 
+test "a kept bucket stays, and another moves instead" {
+  expect next_table(thirds(), "aaaaaaa") == "aaabbcc"
+  expect next_table("keep 6\nkeep 4\n{thirds()}", "aaaaaaa") == "abbcaca"
+  expect next_table("keep 6\nkeep 4\n{thirds()}", "aaaaaaa", step: 2) == "aaabaca"
+}
+
+test "keep lines may overlap, in any order" {
+  keeps = each("keep 5-6\nkeep 4-5", "keep 4-6\nkeep 5", "keep 6\nkeep 4\nkeep 5\nkeep 6")
+  expect next_table("{keeps}\n{thirds()}", "aaaaaaa") == "bbccaaa"
+}
+
+test "keeping buckets doesn't change a first table, or one that's at its goal" {
+  text = "keep {each("6", "2-4", "0-6")}\n{thirds()}"
+  expect next_table(text, none) == "aaabbcc"
+  expect next_table(text, "cbacbac") == "cbacbac"
+}
+
+test "a kept bucket doesn't stay with a cluster that's drained or not in the plan" {
+  step = each(none, some(BucketCount(1)))
+  expect next_table("keep 3\n{thirds(b: "drained")}", "abbbbbc", step) == "aaaaccc"
+  expect next_table("keep 3\n{thirds()}", "axxxxxc", step) == "aaabbcc"
+}
+
+test "kept buckets don't hold a cluster above its cap or its share" {
+  expect next_table("keep 2-5\n{thirds(b: "cap 50%")}", "abbbbbc", step: 1) == "aabbbcc"
+  expect next_table("keep 2-5\n{thirds()}", "abbbbbc") == "aabbbcc"
+}
+
+test "a leaving cluster gives up a kept bucket in its last step" {
+  text = "keep 5\n{thirds(b: "leaving")}"
+  expect next_table(text, "aaacbbc", step: 1) == "aaacabc"
+  expect next_table(text, "aaacabc", step: 1) == "aaacacc"
+}
+
 fn owner_names(rows: BucketTable) -> List<Text> { rows.owners.map(owner => rows.names[owner]) }
 
 // A table whose owners are a few of the sketch's sites, declared or not.

@@ -64,6 +64,18 @@ pub fn Plan.new(
 
 pub fn Plan.cluster_names(self) -> List<Text> { @clusters.map(cluster => cluster.name) }
 
+// Says of each bucket whether it's kept. None is marked twice, however many lines overlap.
+pub fn Plan.mark_kept(self) -> List<Bool> {
+  var is_kept = List<Bool>()
+  for keep in @keeps.sorted_by(each => each.first) {
+    is_kept.grow_to(keep.first, false)
+    is_kept.grow_to(keep.last + 1, true)
+  }
+
+  is_kept.grow_to(@buckets, false)
+  is_kept
+}
+
 // Writes an amount of buckets as a percentage of the table.
 pub fn Plan.percent(self, amount: Fraction) -> Text {
   "{amount.times(Fraction(100)).over(Fraction(@buckets)).decimal(3)}%"
