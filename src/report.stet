@@ -4,7 +4,7 @@ import ./bucket_table { BucketTable }
 import ./compiler { Compiled }
 import ./explanation
 import ./fraction { Fraction }
-import ./moves
+import ./moves { Move }
 import ./plan { BucketCount, Cluster, Plan }
 
 pub fn describe(
@@ -75,7 +75,16 @@ fn describe_moves(input: Plan, previous: BucketTable, next: BucketTable) -> Text
     text.add("  {move.from} -> {move.to}: {plan.buckets_text(move.buckets.size)} ({ranges})\n")
   }
 
-  text
+  text + describe_kept_moves(input, all_moves)
+}
+
+fn describe_kept_moves(input: Plan, all_moves: [Move]) -> Text {
+  is_kept = input.mark_kept()
+  moved = all_moves.flat_map(move => move.buckets.filter(bucket => is_kept[bucket])).sorted()
+  if moved.is_empty() { return "" }
+
+  amount = "{plan.buckets_text(moved.size)} ({moves.as_ranges(moved)})"
+  "Kept, but moved: {amount}, since no other bucket could move instead.\n"
 }
 
 fn describe_step(input: Plan, compiled: Compiled, step: BucketCount) -> Text {
