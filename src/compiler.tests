@@ -164,6 +164,7 @@ fn expect_steps_to_goal(sketch: model.Sketch, start: BucketTable, step: BucketCo
     remaining = sketch.remaining(before)
     expect compiled.goal == goal and compiled.forced == sketch.buckets - remaining.sum()
     expect sketch.counts(after) == model.after_step(remaining, goal, step)
+    expect after == sketch.reassign(before, sketch.counts(after))
 
     moved = List.filled_by(after.size, at => Int(at)).filter(at => before[at] != after[at])
     expect moved.size <= max(step, compiled.forced)
@@ -183,6 +184,25 @@ test "steps reach the first run's goal as announced, and move no bucket twice" (
   buckets = 1 + rng.below(40)
   for sketch in [model.random_sketch(edit rng, buckets), model.random_ties(edit rng, buckets)] {
     start = random_table(edit rng, sketch)
+    for step in [1, 1 + rng.below(buckets)] { expect_steps_to_goal(sketch, start, step) }
+  }
+}
+
+test "keep lines choose which buckets move, and change no count" (seed: u64) {
+  var rng = random.new(seed)
+  buckets = 1 + rng.below(40)
+  for free in [model.random_sketch(edit rng, buckets), model.random_ties(edit rng, buckets)] {
+    if free.shares() is none { continue }
+    var sketch = copy free
+    sketch.add_keeps(edit rng)
+    (plain, input) = (plan_file.parse(free.source()), plan_file.parse(sketch.source()))
+    expect compile(input, none).next == compile(plain, none).next
+
+    start = random_table(edit rng, sketch)
+    whole = compile(input, start)
+    expect whole.counts == compile(plain, start).counts
+    expect owner_names(whole.next) == sketch.reassign(owner_names(start), whole.counts)
+    expect compile(plain, whole.next).next == whole.next
     for step in [1, 1 + rng.below(buckets)] { expect_steps_to_goal(sketch, start, step) }
   }
 }

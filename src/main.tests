@@ -47,6 +47,19 @@ test "a first table is created, and an old one is replaced" with scenarios {
 
 const world_plan: [u8] = embed "../examples/world.plan"
 
+test "a kept bucket stays put while README.md's example is varied" with scenarios {
+  with_tool(() => {
+    write_file("plan", world_plan)
+    expect run_command("plan live").exit_code == 0
+    for weight in ["0.9", "1", "0.95", "1.1", "0.8"] {
+      varied = world_plan.replace("1 us-west", "{weight} us-west")
+      write_file("plan", concat(["keep 599\n", varied]))
+      expect run_command("plan live").stdout.contains("Changing owner")
+      expect saved_owners("live")[599] == "us-west"
+    }
+  })
+}
+
 test "README.md's example" with scenarios {
   with_tool(() => {
     write_file("world.plan", world_plan)
@@ -1015,6 +1028,19 @@ fn expect_report_matches(printed: Str, sketch: model.Sketch, before: [Text], aft
   expect replayed == after
 }
 
+// The right buckets moved, and the report names those of them that are kept.
+fn expect_keeps_follow(printed: Str, sketch: model.Sketch, before: [Text], after: [Text]) {
+  if before.is_empty() { return }
+  expect after == sketch.reassign(before, sketch.counts(after))
+
+  moved = List.filled_by(after.size, at => Int(at)).filter(at => before[at] != after[at])
+  named = printed.lines()
+    .filter(line => line.starts_with("Kept, but moved: "))
+    .flat_map(line => { buckets_in((line.cut('(').1 else "").cut(')').0) })
+
+  expect named == moved.filter(bucket => sketch.is_kept(bucket))
+}
+
 // Runs the plan on the table called "live", and compares what's saved with the model.
 fn expect_run_follows(sketch: model.Sketch) {
   write_file("plan", sketch.source())
@@ -1029,6 +1055,7 @@ fn expect_run_follows(sketch: model.Sketch) {
   expect exit_code == 0
   expect_follows_plan(sketch, shares, before, after)
   expect_report_matches(stdout, sketch, before, after)
+  expect_keeps_follow(stdout, sketch, before, after)
   expect run_command("plan live").stdout.contains("No bucket changes owner.")
   expect saved_owners("live") == after
 }
@@ -1055,7 +1082,7 @@ test "every rule holds as clusters join, leave and change places" (seed: u64, ed
       before = read_file("live")
       sketch.apply(change, edit rng)
       expect_run_follows(sketch)
-      if change is :reorder { expect read_file("live") == before }
+      if change is :reorder | :change_keeps { expect read_file("live") == before }
     }
   })
 }
@@ -1080,6 +1107,7 @@ fn expect_step_follows(sketch: model.Sketch, step: Int) {
   expect result.stdout.contains("\nStill to move: ") == (result.exit_code == 4)
   expect result.stdout.contains("\nForced: ") == (sketch.buckets - remaining.sum() > step)
   expect_report_matches(result.stdout, sketch, before, after)
+  expect_keeps_follow(result.stdout, sketch, before, after)
 }
 
 test "the plan may change between steps" (seed: u64, edits: Edits) with scenarios {

@@ -16,8 +16,15 @@ pub data Site { options: Text, limit: Int, step_limit: Int }
 
 fn Site.new(options: Str, limit: Int) -> Site { Site { options, limit, step_limit: limit } }
 
-// The plan only has the `declared` ones of `sites`, in that order.
-pub data Sketch { buckets: Int, sites: List<Site>, declared: List<Int>, top: Node }
+// The plan only has the `declared` ones of `sites`, in that order. Each of `keeps` is a first and a
+// last bucket.
+pub data Sketch {
+  buckets: Int,
+  sites: List<Site>,
+  declared: List<Int>,
+  top: Node,
+  keeps: List<(Int, Int)> = [],
+}
 
 // Makes a plan with few clusters, so that its rules often share one. If it's `plain`, it has no
 // slivers and no weights of 0.
@@ -51,8 +58,20 @@ fn even_split(nodes: [Node]) -> Node {
   :split(nodes.map(node => Part { weight: 100, is_sliver: false, node }))
 }
 
+// Adds a few short `keep` lines, in no order.
+pub fn Sketch.add_keeps(edit self, edit rng: random.Rng) {
+  for _ in 0..=rng.below(4) {
+    first = rng.below(@buckets)
+    @keeps.push((first, min(first + rng.below(2) * rng.below(8), @buckets - 1)))
+  }
+}
+
+pub fn Sketch.is_kept(self, bucket: Int) -> Bool {
+  @keeps.any(((first, last)) => first <= bucket <= last)
+}
+
 // What an engineer may do to a plan between two runs.
-pub type Edit = rewrite | reorder | change_options | add_cluster | remove_cluster
+pub type Edit = rewrite | reorder | change_options | add_cluster | remove_cluster | change_keeps
 
 pub fn Sketch.apply(edit self, change: Edit, edit rng: random.Rng) {
   place = rng.below(@declared.size)
@@ -75,6 +94,10 @@ pub fn Sketch.apply(edit self, change: Edit, edit rng: random.Rng) {
     :remove_cluster => if @declared.size > 1 {
       gone = @declared.remove(place)
       @top.redirect(gone, @declared[0])
+    }
+    :change_keeps => {
+      @keeps.truncate(rng.below(2))
+      @add_keeps(edit rng)
     }
   }
 }
@@ -158,6 +181,10 @@ fn make_percentages(edit parts: List<Part>) {
 pub fn Sketch.source(self) -> Text {
   var text = "buckets {@buckets}\n"
   for at in @declared { text.add("cluster {name_of(at)} {@sites[at].options}\n") }
+  for (first, last) in @keeps {
+    text.add(if first == last { "keep {first}\n" } else { "keep {first}-{last}\n" })
+  }
+
   text + @top.source(0)
 }
 
@@ -217,7 +244,7 @@ pub fn Sketch.random_labels(self, edit rng: random.Rng) -> List<Label> {
   labels
 }
 
-fn Sketch.first_rule_line(self) -> Int { @declared.size + 2 }
+fn Sketch.first_rule_line(self) -> Int { @declared.size + @keeps.size + 2 }
 
 pub fn Sketch.labeled_source(self, labels: [Label]) -> Text {
   var lines: List<Text> = @source().lines().map(line => "{line}")
@@ -297,6 +324,27 @@ pub fn Sketch.counts(self, owners: [Text]) -> List<Size> {
 pub fn Sketch.remaining(self, owners: [Text]) -> List<Size> {
   held = @counts(owners)
   List.filled_by(held.size, place => min(held[place], @sites[@declared[place]].step_limit))
+}
+
+// The table with these counts that follows `before`. A cluster that has too many gives up its
+// highest bucket that isn't kept, or its highest if they all are, again and again.
+pub fn Sketch.reassign(self, before: [Text], counts: [Size]) -> List<Text> {
+  planned = @declared.map(at => name_of(at))
+  var owners: List<Text> = before.map(owner => if planned.has(owner) { owner } else { "" })
+  for place, name in planned {
+    while owners.count(owner => owner == name) > counts[place] {
+      own = List.filled_by(@buckets, at => Int(at)).filter(at => owners[at] == name)
+      owners[own.last_where(at => not @is_kept(at)) else own[own.size - 1]] = ""
+    }
+  }
+
+  for place, name in planned {
+    while owners.count(owner => owner == name) < counts[place] {
+      owners[owners.find("") else panic("the counts add up")] = name
+    }
+  }
+
+  owners
 }
 
 // The counts after a step. `remaining` is what each cluster holds once its forced moves have left
