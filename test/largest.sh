@@ -30,3 +30,10 @@ code=0
 [ "$code" = 4 ]
 grep -qF 'Still to move: 6291456 buckets (37.5%), in 3 more steps.' report
 [ "$(grep -c ' a$' table)" = 6291456 ]
+
+# Many long ranges overlap. Together they keep all but the lowest 1,000 of a's buckets.
+awk 'BEGIN { for (i = 100999; i >= 1000; i--) print "keep " i "-16777215" }' > plan
+printf 'buckets 16777216\ncluster a\ncluster b\nsplit\n 1 a\n 3 b\n' >> plan
+"$PROGRAM" plan table > report
+grep -qF 'a -> b: 2097152 buckets (0-999, 4195304-6291455)' report
+grep -qF 'Kept, but moved: 2096152 buckets (4195304-6291455)' report
