@@ -40,11 +40,23 @@ pub spec fn are_gains(previous: [Size?], counts: [Size], gains: [Size]) -> Bool 
     and every cluster, gain in gains { gain == max(counts[cluster] - held(previous, cluster), 0) }
 }
 
+// Says that a cluster which loses a kept bucket ends with nothing but kept buckets that it had.
+pub spec fn moves_kept_last(previous: [Size?], is_kept: [Bool], owners: [Size]) -> Bool {
+  previous.size == is_kept.size == owners.size and every bucket, was in previous {
+    if is_kept[bucket] and was != owners[bucket] {
+      every other, now in owners {
+        if was == now { is_kept[other] and previous[other] == now }
+      }
+    }
+  }
+}
+
 // `is_kept` marks the buckets that a cluster gives up last.
 pub fn assign(previous: [Size?], is_kept: [Bool], counts: [Size]) -> List<Size> {
   require counts.sum() == previous.size and is_kept.size == previous.size
   claim has_counts(result, previous.size, counts)
   claim moves_fewest(previous, result, counts)
+  claim moves_kept_last(previous, is_kept, result)
   claim every gains: List<Size> {
     if are_gains(previous, counts, gains) { moved(previous, result) <= gains.sum() }
   }
@@ -67,9 +79,20 @@ pub fn assign(previous: [Size?], is_kept: [Bool], counts: [Size]) -> List<Size> 
 
 spec fn gaps(staying: [Size?]) -> Int { staying.count(owner => owner is none) }
 
+// How many buckets `cluster` had that are kept, or that aren't if `kept` is false.
+spec fn held_of_kind(previous: [Size?], is_kept: [Bool], kept: Bool, cluster: Int) -> Int {
+  claim result >= 0
+
+  if previous.size == 0 or is_kept.size == 0 { return 0 }
+  (was, mark) = (previous.size - 1, is_kept.size - 1)
+  held_of_kind(previous[..was], is_kept[..mark], kept, cluster)
+    + Int(is_kept[mark] == kept and previous[was] is some(owner) and owner == cluster)
+}
+
 // Leaves each cluster as many of its buckets as it wants: first those that are kept, and then the
 // others. Takes them off `wanted`, and leaves a gap for every other bucket.
 fn choose_staying(previous: [Size?], is_kept: [Bool], edit wanted: List<Size>) -> List<Size?> {
+  proved require is_kept.size == previous.size
   claim result.size == previous.size and wanted.size == old wanted.size
   claim every bucket, owner in result {
     if owner is some(cluster) { previous[bucket] == cluster and cluster < wanted.size }
@@ -82,10 +105,32 @@ fn choose_staying(previous: [Size?], is_kept: [Bool], edit wanted: List<Size>) -
 
   claim wanted.sum() + previous.size - gaps(result) == (old wanted).sum()
 
+  // A cluster that loses a kept bucket wants no more, and has none left that isn't kept.
+  claim every bucket, owner in previous {
+    if is_kept[bucket] and result[bucket] is none and owner is some(cluster) {
+      cluster < wanted.size
+        and wanted[cluster] == 0
+        and every other, stays in result { is_kept[other] or stays != cluster }
+    }
+  }
+
+  proof kinds_add_up(previous, is_kept)
   var staying = List<Size?>.filled(previous.size, none)
   let_stay(previous, is_kept, edit staying, edit wanted, kept: true)
   let_stay(previous, is_kept, edit staying, edit wanted, kept: false)
   staying
+}
+
+// Says that a bucket stays only with its owner, if that wanted one at the start, and leaves only if
+// its owner wants no more.
+spec fn is_settled(owner: Size?, stays: Size?, at_start: [Size], wanted: [Size]) -> Bool {
+  cluster = owner else return stays is none
+  cluster < wanted.size == at_start.size
+    and if stays is none {
+      wanted[cluster] == 0
+    } else {
+      stays == cluster and at_start[cluster] > 0
+    }
 }
 
 // Goes up through the buckets of one kind, and lets each stay if its cluster still wants one.
@@ -96,7 +141,43 @@ fn let_stay(
   edit wanted: List<Size>,
   kept: Bool,
 ) {
+  proved require previous.size == is_kept.size == staying.size
+  proved require every bucket, owner in staying { owner is none or is_kept[bucket] != kept }
+  claim staying.size == previous.size and wanted.size == old wanted.size
+  claim every bucket, owner in staying {
+    if is_kept[bucket] == kept {
+      is_settled(previous[bucket], owner, old wanted, wanted)
+    } else {
+      owner == (old staying)[bucket]
+    }
+  }
+
+  claim every cluster, count in wanted {
+    count == max((old wanted)[cluster] - held_of_kind(previous, is_kept, kept, cluster), 0)
+      and count + held(staying, cluster) == (old wanted)[cluster] + held(old staying, cluster)
+  }
+
+  claim wanted.sum() - gaps(staying) == (old wanted).sum() - gaps(old staying)
+
   for bucket, owner in previous {
+    invariant staying.size == previous.size and wanted.size == old wanted.size
+    invariant every each, stays in staying {
+      if each < bucket and is_kept[each] == kept {
+        is_settled(previous[each], stays, old wanted, wanted)
+      } else {
+        stays == (old staying)[each]
+      }
+    }
+
+    invariant every cluster, count in wanted {
+      count == max(
+        (old wanted)[cluster] - held_of_kind(previous[..bucket], is_kept[..bucket], kept, cluster),
+        0,
+      ) and count + held(staying, cluster) == (old wanted)[cluster] + held(old staying, cluster)
+    }
+
+    invariant wanted.sum() - gaps(staying) == (old wanted).sum() - gaps(old staying)
+
     if is_kept[bucket] == kept and owner is some(cluster) and wanted[cluster] > 0 {
       wanted[cluster] -= 1
       staying[bucket] = cluster
@@ -109,7 +190,11 @@ fn fill_gaps(staying: [Size?], wanted: [Size]) -> List<Size> {
   proved require wanted.sum() == gaps(staying)
   claim result.size == staying.size
   claim every bucket, owner in result {
-    if staying[bucket] is some(cluster) { owner == cluster } else { owner < wanted.size }
+    if staying[bucket] is some(cluster) {
+      owner == cluster
+    } else {
+      owner < wanted.size and wanted[owner] > 0
+    }
   }
 
   claim every cluster, count in wanted { owned(result, cluster) == held(staying, cluster) + count }
@@ -120,6 +205,7 @@ fn fill_gaps(staying: [Size?], wanted: [Size]) -> List<Size> {
       owned(owners, cluster) + count == held(staying[..bucket], cluster) + wanted[cluster]
     }
 
+    invariant every cluster, count in left { count <= wanted[cluster] }
     invariant left.sum() + gaps(staying[..bucket]) == wanted.sum()
 
     if owner is some(cluster) {
@@ -132,6 +218,20 @@ fn fill_gaps(staying: [Size?], wanted: [Size]) -> List<Size> {
   }
 
   owners
+}
+
+proof fn kinds_add_up(previous: [Size?], is_kept: [Bool]) {
+  require previous.size == is_kept.size
+  claim every cluster: Int {
+    held(previous, cluster)
+      == held_of_kind(previous, is_kept, true, cluster)
+        + held_of_kind(previous, is_kept, false, cluster)
+  }
+
+  if previous.size > 0 {
+    last = previous.size - 1
+    kinds_add_up(previous[..last], is_kept[..last])
+  }
 }
 
 proof fn only_gaps_move(previous: [Size?], staying: [Size?], owners: [Size]) {

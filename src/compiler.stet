@@ -35,6 +35,10 @@ pub fn compile(input: Plan, previous: BucketTable?, step: BucketCount? = none) -
     promises.moves_fewest(was.by_bucket(), result.next.by_bucket())
   }
 
+  claim if succeeds and previous is some(was) {
+    promises.honors_keeps(input, was.by_bucket(), result.next.by_bucket())
+  }
+
   // Only a step from a previous table may fall short of the goal.
   claim if succeeds and (step is none or previous is none) { result.is_finished() }
   claim if succeeds and result.is_finished() {
@@ -84,11 +88,13 @@ pub fn compile(input: Plan, previous: BucketTable?, step: BucketCount? = none) -
     goal
   }
 
-  owners = assignment.assign(before, input.mark_kept(), counts)
+  is_kept = input.mark_kept()
+  owners = assignment.assign(before, is_kept, counts)
   next = BucketTable { names: input.cluster_names(), owners }
   proof counts_by_name(input, next.owners, next.by_bucket(), counts)
   proof if previous is some(was) {
     fewest_by_name(input, before, was.by_bucket(), next.owners, next.by_bucket(), counts)
+    keeps_by_name(input, is_kept, before, was.by_bucket(), next.owners, next.by_bucket())
     held_by_name(input.clusters, before, was.by_bucket())
     forced_by_name(input, was.by_bucket(), remaining)
     moves_agree(input.clusters, before, was.by_bucket(), next.owners, next.by_bucket())

@@ -64,10 +64,22 @@ pub fn Plan.new(
 
 pub fn Plan.cluster_names(self) -> List<Text> { @clusters.map(cluster => cluster.name) }
 
+pub spec fn Plan.is_kept(self, bucket: Int) -> Bool {
+  any keep in @keeps { keep.first <= bucket <= keep.last }
+}
+
 // Says of each bucket whether it's kept. None is marked twice, however many lines overlap.
 pub fn Plan.mark_kept(self) -> List<Bool> {
+  claim result.size == @buckets
+  claim every bucket, mark in result { mark == @is_kept(bucket) }
+
+  rising = @keeps.sorted_by(keep => keep.first)
   var is_kept = List<Bool>()
-  for keep in @keeps.sorted_by(each => each.first) {
+  for at, keep in rising {
+    invariant is_kept.size <= @buckets
+    invariant every done in rising[..at] { done.last < is_kept.size }
+    invariant every bucket, mark in is_kept { mark == @is_kept(bucket) }
+
     is_kept.grow_to(keep.first, false)
     is_kept.grow_to(keep.last + 1, true)
   }

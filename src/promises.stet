@@ -99,6 +99,18 @@ pub spec fn forced_moves(input: Plan, before: [[u8]]) -> Int {
     - input.clusters.sum(cluster => cluster.unforced(before.count_of(cluster.name), input.buckets))
 }
 
+// Rule 12: a kept bucket stays with its cluster, unless all that the cluster is left with are other
+// kept buckets that it already had.
+pub spec fn honors_keeps(input: Plan, before: [[u8]], after: [[u8]]) -> Bool {
+  before.size == after.size and every bucket, was in before {
+    if input.is_kept(bucket) and after[bucket] != was {
+      every other, now in after {
+        if now == was { input.is_kept(other) and before[other] == was }
+      }
+    }
+  }
+}
+
 // Says that a file which holds `was`, or is missing if that's none, may be replaced by `text`.
 // `is_finished` is whether the run says that it reached the goal. Only a step from a previous table
 // may fall short.
@@ -127,6 +139,7 @@ spec fn may_follow(input: Plan, step: StepSize?, before: [[u8]], after: [[u8]]) 
   moves_fewest(before, after)
     and (if step is some(size) { keeps_step(input, size, before, after) })
     and never_grows_leaving(input, before, after)
+    and honors_keeps(input, before, after)
     and flow.pour(input) returns poured
     and approaches_shares(input, poured.shares, before, after)
 }
