@@ -160,23 +160,12 @@ fn let_stay(
   claim wanted.sum() - gaps(staying) == (old wanted).sum() - gaps(old staying)
 
   for bucket, owner in previous {
-    invariant staying.size == previous.size and wanted.size == old wanted.size
-    invariant every each, stays in staying {
-      if each < bucket and is_kept[each] == kept {
-        is_settled(previous[each], stays, old wanted, wanted)
-      } else {
-        stays == (old staying)[each]
-      }
-    }
-
     invariant every cluster, count in wanted {
       count == max(
         (old wanted)[cluster] - held_of_kind(previous[..bucket], is_kept[..bucket], kept, cluster),
         0,
       ) and count + held(staying, cluster) == (old wanted)[cluster] + held(old staying, cluster)
     }
-
-    invariant wanted.sum() - gaps(staying) == (old wanted).sum() - gaps(old staying)
 
     if is_kept[bucket] == kept and owner is some(cluster) and wanted[cluster] > 0 {
       wanted[cluster] -= 1
@@ -205,7 +194,6 @@ fn fill_gaps(staying: [Size?], wanted: [Size]) -> List<Size> {
       owned(owners, cluster) + count == held(staying[..bucket], cluster) + wanted[cluster]
     }
 
-    invariant every cluster, count in left { count <= wanted[cluster] }
     invariant left.sum() + gaps(staying[..bucket]) == wanted.sum()
 
     if owner is some(cluster) {

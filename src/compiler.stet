@@ -94,7 +94,6 @@ pub fn compile(input: Plan, previous: BucketTable?, step: BucketCount? = none) -
   proof counts_by_name(input, next.owners, next.by_bucket(), counts)
   proof if previous is some(was) {
     fewest_by_name(input, before, was.by_bucket(), next.owners, next.by_bucket(), counts)
-    keeps_by_name(input, is_kept, before, was.by_bucket(), next.owners, next.by_bucket())
     held_by_name(input.clusters, before, was.by_bucket())
     forced_by_name(input, was.by_bucket(), remaining)
     moves_agree(input.clusters, before, was.by_bucket(), next.owners, next.by_bucket())

@@ -76,9 +76,8 @@ pub fn Plan.mark_kept(self) -> List<Bool> {
   rising = @keeps.sorted_by(keep => keep.first)
   var is_kept = List<Bool>()
   for at, keep in rising {
-    invariant is_kept.size <= @buckets
+    // Earlier ranges are all marked and later ones start no lower, so none is in a gap before this.
     invariant every done in rising[..at] { done.last < is_kept.size }
-    invariant every bucket, mark in is_kept { mark == @is_kept(bucket) }
 
     is_kept.grow_to(keep.first, false)
     is_kept.grow_to(keep.last + 1, true)

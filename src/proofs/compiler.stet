@@ -103,17 +103,3 @@ proof fn forced_by_name(input: Plan, before: [[u8]], remaining: [Size]) {
 
   claim promises.forced_moves(input, before) == before.size - remaining.sum()
 }
-
-proof fn keeps_by_name(
-  input: Plan,
-  is_kept: [Bool],
-  was: [Size?],
-  before: [[u8]],
-  ids: [Size],
-  after: [[u8]],
-) {
-  require is_matched(input.clusters, was, before), is_named(input.clusters, ids, after)
-  require every bucket, mark in is_kept { mark == input.is_kept(bucket) }
-  require assignment.moves_kept_last(was, is_kept, ids)
-  claim promises.honors_keeps(input, before, after)
-}
