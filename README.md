@@ -97,13 +97,26 @@ The rest of the step is taken from the clusters above their goals, in proportion
 
 So each cluster stays between what it had and its goal. The total of a region or a sliver may not: a sliver's new cluster can fill faster than its old one empties. Only a cap holds at every step.
 
+## Keeping buckets where they are
+A shrinking cluster gives up its highest buckets, so the same visitors may move again and again. To have others move instead, add any number of lines like these, anywhere before the plan's rule:
+
+    keep 599
+    keep 390-399
+
+A kept bucket stays with the cluster that has it in the previous table, in a whole run and in every step. The cluster gives up its highest buckets that aren't kept. `keep` changes no share or count, so a first table is the same without it, and adding or removing a line moves nothing by itself.
+
+So `keep` never overrides a drain, a cap or a share. If a cluster is left with fewer buckets than it had kept ones, or with none because it's drained, has finished leaving or isn't in the plan, its highest kept buckets move too. The run succeeds, and its report names them, as does a dry run's:
+
+    Kept, but moved: 10 buckets (390-399), since no other bucket could move instead.
+
 ## Plans
-A plan has its `buckets` and `cluster` lines, and then one rule. A rule's branches are indented below it with spaces. `#` begins a comment. Names have ASCII letters, digits and `- _ . :`.
+A plan has its `buckets`, `cluster` and `keep` lines, and then one rule. A rule's branches are indented below it with spaces. `#` begins a comment. Names have ASCII letters, digits and `- _ . :`.
 
 | Line | Meaning |
 |-|-|
 | `buckets N` | The size of the table, from 1 to 16777216. |
 | `cluster NAME` | A destination. It may be followed by `cap 30%` or `cap 300 buckets`, and by `drained` or `leaving`, either of which gives it no share. A cap covers all the rules that lead to the cluster, and may be larger than the table. A percentage is of the whole table, rounded down to whole buckets. |
+| `keep N` or `keep N-M` | Keeps a bucket, or a range with both ends included, where it is. The buckets have to be in the table, and a range can't run backwards. Lines may repeat or overlap. A cluster may still be called `keep`. |
 | `NAME` | Sends traffic to that cluster. |
 | `split [LABEL]` | Divides traffic among its branches. Each begins with a percentage, and they add up to 100%, or else each begins with a plain weight. A branch of 0 is switched off. |
 | `fallback [LABEL]` | Sends traffic to the first of its branches that can take it. |
@@ -136,6 +149,7 @@ The proofs start from the plan and the step as they were parsed, and from the by
 - Unless it's an unfinished step, each cluster's count is less than one bucket away from its exact share, as the program computed it, and a leaving cluster has no bucket. That the share is the one that the rules give is only tested.
 - After an unfinished step, each cluster's count is that near, or lies between what it was and its share. A leaving cluster never grows.
 - With `--step`, no more buckets change owner than the step or the forced moves, whichever is more.
+- A kept bucket stays with its cluster, in a whole run and in a step, unless that cluster is left with nothing but other kept buckets that it already had.
 - It reads back as the same owners, and it only replaces a file that's a table of the same size.
 
 **Proved,** of the command:
@@ -153,13 +167,14 @@ It's also proved that adding, subtracting, multiplying, dividing and rounding fr
 
 **Only tested:**
 - The exact shares, and that a plan which fits isn't refused. They're compared with a model that sends traffic drop by drop, on random plans that use the whole language, and whose clusters join, leave and change places between runs.
-- That a plan's caps, drains, leaving clusters, labels and rules are parsed as they were written, and so is `--step`.
+- That a plan's caps, drains, leaving clusters, `keep` lines, labels and rules are parsed as they were written, and so is `--step`.
 - That a good label or size isn't refused, and what the message about a mistake says.
 - That a sliver doesn't grow, and that rounding keeps a whole region or sliver less than a bucket from its share.
 - That a step moves as many buckets as it may, and divides them in proportion. Its counts are compared with a model's, on random plans that change between steps.
 - That repeating one plan and step reaches the first run's goal in the steps announced, and moves no bucket twice.
-- Who gets the spare buckets, and which buckets a cluster keeps.
-- The report, whose counts and moves are compared with the saved tables.
+- That `keep` lines change no count and no first table.
+- Who gets the spare buckets, and that a cluster gives up its highest buckets. The moves are compared with a model's.
+- The report, whose counts and moves, and the kept buckets that it says moved, are compared with the saved tables.
 - That a dry run fails as the real run does when the table's folder is missing.
 - That a run doesn't panic or loop forever.
 - That the library's `io.update` hands over what the file holds and saves all of the new text, that a crash or a failing disk leaves the old table or the new one, and that two runs at once take turns, so that an earlier one can't undo a later one's plan.
