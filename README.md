@@ -143,30 +143,30 @@ The proofs start from the plan and the step as they were parsed, and from the by
 
 **Proved,** of the text of every table that's saved:
 - Every bucket has exactly one destination, which is the name of a cluster of the plan.
-- It has at most 16777216 buckets.
-- A drained cluster gets no bucket, and no cluster exceeds its cap. A percentage is compared exactly, with no rounding. So a plan that can't fit is never saved.
-- No other table that gives each name as many buckets changes fewer owners from the file that it replaces.
-- Unless it's an unfinished step, each cluster's count is less than one bucket away from its exact share, as the program computed it, and a leaving cluster has no bucket. That the share is the one that the rules give is only tested.
-- After an unfinished step, each cluster's count is that near, or lies between what it was and its share. A leaving cluster never grows.
+- The table has at most 16777216 buckets.
+- A drained cluster gets no bucket, and no cluster exceeds its cap. A percentage is compared exactly, with no rounding. So a plan whose caps and drains leave too little room is never saved. Refusing one whose rules can't reach the room, as when only a sliver is left, is only tested.
+- Only as many buckets change owner as the new counts require.
+- After a run that exits with 0, each cluster's count is less than one bucket from the share that the program computed, and a leaving cluster has no bucket. Computing the shares is only tested.
+- After any step, each cluster's count is less than one bucket from its share, or lies between what it was and its share. A leaving cluster never grows.
 - With `--step`, no more buckets change owner than the step or the forced moves, whichever is more.
-- A kept bucket stays with its cluster, in a whole run and in a step, unless that cluster is left with nothing but other kept buckets that it already had.
-- It reads back as the same owners, and it only replaces a file that's a table of the same size.
+- A kept bucket moves only if its cluster shrinks and has given up every bucket that isn't kept. That holds in a whole run and in a step.
+- The table reads back as the same owners, and only replaces a file that's a table of the same size.
 
 **Proved,** of the command:
 - It writes no bytes to a file but those of such a table, and replaces nothing unless it has built one. So a refusal, or a mistake in the plan or the previous table, leaves the table alone.
 - A dry run writes no file. Any other run of a plan that exits with 0 or 4 has saved its table.
-- An unfinished step never exits with 0, and no other run of a plan exits with 4. A first table, or one that's saved without `--step`, is always finished.
+- Saving a first table, or one without `--step`, never exits with 4. That a step exits with 4 until it reaches its goal, and then with 0, is only tested.
 
 **Proved,** of every plan that's accepted: a rule whose label is a cluster's name has a line below it that sends to that cluster.
 
-It's also proved that adding, subtracting, multiplying, dividing and rounding fractions are exact, and that a percentage cap allows every whole bucket that fits in it.
+It's also proved that the arithmetic of fractions is exact, as is rounding one up or down, and that a percentage cap is converted to the most whole buckets that fit in it.
 
 **Checked on every run,** before anything is written. The proofs rely on these checks, and a run that failed one would stop with a panic:
 - The counts add up to the size of the table, and a step's parts to the buckets that it moves.
 - Canceling a common factor keeps a fraction's value.
 
 **Only tested:**
-- The exact shares, and that a plan which fits isn't refused. They're compared with a model that sends traffic drop by drop, on random plans that use the whole language, and whose clusters join, leave and change places between runs.
+- The exact shares, and which plans fit. They're compared with a model that sends traffic drop by drop, on random plans that use the whole language, and whose clusters join, leave and change places between runs.
 - That a plan's caps, drains, leaving clusters, `keep` lines, labels and rules are parsed as they were written, and so is `--step`.
 - That a good label or size isn't refused, and what the message about a mistake says.
 - That a sliver doesn't grow, and that rounding keeps a whole region or sliver less than a bucket from its share.
