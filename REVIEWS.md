@@ -37,3 +37,38 @@ README.md or NOTES.md already names each of these, but each could hurt a user. T
 Two sentences said more than their claims, and README.md is corrected in the next commit. The program does the right thing in both cases. In a scratch copy with both of these slips, all 114 claims were still proved:
 - "A plan that can't fit is never saved." With slivers allowed to take spill, `99% prod` (drained) beside `sliver 1% trial` was saved, with every bucket on the trial.
 - "No other run of a plan exits with 4." With `build` calling every step from a previous table unfinished, a run at its goal exited with 4, so README.md's loop would never end.
+
+## 2027-01-09, of bed45d9
+**One bug found.**
+
+### Bug: a run that's waiting its turn can undo a later drain
+This drains a cluster as README.md's example does, with a second plan file. The table is large only so that a run takes a second, and the others have to wait.
+
+    printf 'buckets 16777216\ncluster a\ncluster b\nsplit\n  1 a\n  1 b\n' > world.plan
+    sed 's/cluster a/& drained/' world.plan > drained.plan
+    splits world.plan table
+    splits world.plan table & sleep 0.2    # has the turn
+    splits world.plan table & sleep 0.2    # waits
+    splits drained.plan table; wait        # the drain, which is started last
+    grep -c ' a$' table
+
+- **The right answer** is 0. README.md says that runs "take turns, so that an earlier one can't undo a later one's plan". No run was started after the drain, and SPEC.md gives a drained cluster no bucket.
+- **The program** left `a` with 8388608 buckets in 17 of 40 tries. The drain reported `a` at 0 and "The table is saved." Then the run that had been waiting longer moved half the table back to `a`. Every run exited with 0, and none warned.
+- With `--step 5%` on the waiting run, as in README.md's loop, `a` got 838860 buckets back in 8 of 12 tries. With its plan from a pipe, the drain was undone in 4 of 12. When all three runs named one plan file, and the drain was made in that file, it held in all 12.
+
+### What was tried
+This looked where the last review didn't.
+- Every figure and reason in the reports' explanations, and the refusals' messages, on 20,000 random plans against a separate model in exact fractions. All agreed. Shuffling the `cluster` lines and the splits' branches of each plan that fit moved no bucket.
+- README.md's example cut short at every byte, and with 2,088 one-byte changes. None panicked. About 50 odd forms of weight, cap, branch, white space and encoding.
+- A plan from a redirect or a here-document, options in any position, closed standard streams, and a table with a long or non-UTF-8 name. A table keeps its mode and owner.
+- Too little memory (exit 102), a limit on file size (exit 2), and SIGINT, SIGTERM and SIGHUP. A table that's replaced or removed during a run, or reached by a link and by its own name at once.
+- Nineteen large plans, such as 1,000 cities that spill among 300 sites (1 s), 4,000 capped clusters in nested regions (5 s), and 20,000 clusters with half drained (5 s). The largest table, with every other bucket moving, took 1.4 s and 0.7 GB, or 4 s and 2.9 GB with 50-letter names.
+
+Still not tried: permissions as an ordinary user, and a disk that's really full.
+
+### For the owner to decide
+These are besides the last review's seven. The worst is first.
+
+1. **Should a plan that's cut short be noticed?** A split with plain weights is still a plan without its last lines. Cut `1 east`, `1 west`, `1 north` after the first branch, as a failed copy might. Every bucket goes to `east`, and the exit code is 0. The report says "No rule sends to it" of the others, but the table is saved by then. A top split in percentages is refused if it loses a branch.
+2. **Should a sliver be a part of all the traffic?** Put `99% east` and `sliver 1% trial` in one half of a split, and drain the other half. The trial doubles, from 0.5% to 1% of all visitors. That's README.md's rule, but it recommends slivers because "an ordinary branch grows when its neighbors fail".
+3. **Should `cap 101%` be allowed?** README.md says that a cap "may be larger than the table". That's so of `cap 101 buckets` in a table of 100, but `cap 101%` is a mistake in the plan. The tests ask for that, so README.md may be what should change.
