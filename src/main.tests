@@ -1,6 +1,7 @@
 // These tests run the real main on a simulated machine.
 import random
 import sim
+import tasks
 import ./model
 import server/scenarios {
   CommandResult, check_all_or_nothing, check_concurrent, read_file, run_command, start_command,
@@ -955,6 +956,60 @@ test "however two runs overlap, the table follows the plan as it was last run" w
     if left is not none {
       expect run_command("plan table --dry-run").stdout.contains("No bucket changes owner.")
     }
+  })
+}
+
+test "wherever a run is held up, it doesn't replace a later run's table" with scenarios {
+  with_tool(() => {
+    // The later run may make the first table, change one, or find that it has nothing to change.
+    before = each(none, some(old_table), some(all_to("a")))
+    if before is some(text) { write_file("live", text) }
+    operation = each(1..=50)
+    (earlier, second) = sim.pause_at_file_operation(
+      operation,
+      5s,
+      () => run_command("even live"),
+      _ => {
+        _ = tasks.sleep(1s)
+        run_command("drain live")
+      },
+    )
+
+    later = second else return
+    expect operation < 50  // So no operation was left out.
+    expect later.exit_code == 0 and read_file("live") == all_to("a")
+    expect earlier.exit_code == 0 or earlier == overtaken("live")
+  })
+}
+
+fn all_to(owner: Str) -> Text { List.filled_by(4, bucket => "{bucket} {owner}\n").join("") }
+
+fn overtaken(file: Str) -> CommandResult {
+  failure(5, "{file}: a run that started later has saved this table, so nothing was written")
+}
+
+type Owner = a | b | c
+type Owners = List<Owner> where 2 <= it.size <= 4
+
+test "however runs overlap, the last to start has the last word" (owners: Owners) with scenarios {
+  with_tool(() => {
+    for owner in Owner.all {
+      write_file(owner.name, "buckets 4\ncluster {owner.name}\n{owner.name}\n")
+    }
+
+    codes = simulate(only: [], () => {
+      sim.set_max_delay(4s)
+      runs = owners.map(owner => {
+        _ = tasks.sleep(10ms)
+        start_command("{owner.name} live")
+      })
+
+      runs.map(process => process.wait_for_exit(10m))
+    })
+
+    last = owners.size - 1
+    expect codes.all(code => code == 0 or code == 5)
+    expect codes[last] == 0 and read_file("live") == all_to(owners[last].name)
   })
 }
 
