@@ -17,6 +17,7 @@
 11. The goal is the counts that the same run would give without `--step`. Repeating one plan and step reaches the first run's goal in the steps announced, and no bucket moves twice.
 12. A kept bucket stays with its cluster, in a whole run and in every step, unless the cluster's new count is less than the kept buckets that it had. Then the cluster is left with nothing but kept buckets.
 13. `keep` changes no share and no count, so adding or removing a line moves nothing by itself. A first table is the same with or without it.
+14. Once a run has saved my table, no run that started before it replaces that table. A drain that waits behind just one run still goes through, and a killed run holds up no other.
 
 ## Other rules
 - A sliver shrinks with its split, and gets nothing if the other branches are all drained. So a plan can be refused while a sliver's cluster has room.
@@ -29,6 +30,7 @@
 - A share of less than a bucket may be rounded to none, and a sliver may be rounded up by less than a bucket. Only a cap is never passed.
 - The number of buckets can't change, since a balancer would then hash nearly every visitor to another bucket. A file that isn't a table of the plan's size, even an empty one, is never overwritten.
 - A table that's a link is saved where the link leads, so that's the folder which has to exist.
+- A run that gives way to a later one exits with 5, even if it would have saved the same table, or its plan wouldn't have fit.
 - Comments and blank lines in a table are ignored, and aren't kept.
 - A cluster that no rule names is allowed, and gets nothing. A rule that names an undeclared cluster is an error.
 - Of several wrong labels, the first in the file is reported. Any other mistake in the plan is reported before them.

@@ -8,7 +8,7 @@ Build it with `stet build`, which writes tmp/main. Put that on your PATH as `spl
     splits PLAN TABLE --dry-run    # prints the same report, and writes nothing
     splits PLAN TABLE --step 50    # moves only 50 buckets, unless more are forced
 
-TABLE has a line such as `17 us-east` for each bucket, in order from 0. It's replaced in one step, and runs on the same table take turns. Each uses PLAN as it is when its turn comes, unless it's a pipe.
+TABLE has a line such as `17 us-east` for each bucket, in order from 0. It's replaced in one step, and runs on the same table [take turns](#runs-that-overlap).
 
 TABLE's folder has to exist, even for a dry run. A dry run doesn't check permissions or free space.
 
@@ -32,11 +32,12 @@ This is examples/world.plan:
       39.5% eu-west
       sliver 0.5% trial
 
-Make a first table, and then drain us-east:
+Make a first table, and then drain us-east by editing the plan:
 
-    splits examples/world.plan world.table
-    sed 's/cap 45%/drained/' examples/world.plan > drained.plan
-    splits drained.plan world.table
+    cp examples/world.plan world.plan
+    splits world.plan world.table
+    sed -i 's/cap 45%/drained/' world.plan
+    splits world.plan world.table
 
 The second report has a paragraph like us-west's for each cluster:
 
@@ -64,8 +65,9 @@ A `~` marks a number that's rounded for display.
 ## Moving in steps
 `--step 50` allows 50 buckets to move. `--step 2.5%` is a part of the whole table, rounded down. A step has to be at least one bucket, and may exceed the table. The run exits with 4 until it reaches its *goal*, which is the counts that it would give without `--step`. So this restores us-east from the example, by 5% a minute:
 
+    sed -i 's/drained/cap 45%/' world.plan
     while
-      splits examples/world.plan world.table --step 5%
+      splits world.plan world.table --step 5%
       code=$?
       [ "$code" -eq 4 ]
     do
@@ -109,6 +111,17 @@ So `keep` never overrides a drain, a cap or a share. If a cluster is left with f
 
     Kept, but moved: 10 buckets (390-399), since no other bucket could move instead.
 
+## Runs that overlap
+Runs on one table take turns, in no set order. Each uses PLAN as it is when its turn comes, unless it's a pipe. A run never saves over the table of one that started after it. It has its turn first, or else it writes nothing, says why, and exits with 5. That's so even if the later run found the table right already. The last run to start is never refused for this, and a killed run holds up no other. A run whose plan is a pipe starts once it has read it. A dry run takes no turn.
+
+There are limits:
+- **A run that's started later with the old plan still undoes a drain,** as the next round of a loop or a scheduled job would. So drain by editing the one plan that they all use.
+- A later run only wins if it saves. One that's refused or killed first leaves the earlier runs to go on.
+- A run that's suspended in its turn holds up the others until it's resumed or killed.
+- A run starts when it first reads the clock, so runs that are launched together may start in any order. Only runs on one machine are put in order.
+- The start of the run that saved a table is kept in the file's attribute `user.splits.started`, as the time since the machine booted. It's lost if another program removes the table or replaces it without its attributes. Very rarely, one from before a restart looks like a later run's. Then just run again.
+- On a disk that has no attributes, the table's modification time is set to that start instead, and the file is replaced even if nothing moves. There the order is only as exact as the disk's times, setting the date can upset it, and another program's edit counts as a later run.
+
 ## Plans
 A plan has its `buckets`, `cluster` and `keep` lines, and then one rule. A rule's branches are indented below it with spaces. `#` begins a comment. Names have ASCII letters, digits and `- _ . :`.
 
@@ -136,6 +149,7 @@ Each exact share is rounded down, and the spare buckets go to the largest remain
 | 2 | The arguments, the plan or the previous table are wrong, or a file couldn't be read or written. |
 | 3 | The report couldn't be printed. Unless it was a dry run, the table was saved. |
 | 4 | The step didn't reach the goal, so run it again. Unless it was a dry run, the table was saved. |
+| 5 | A run that started later has saved the table. Nothing was written. |
 | 102 | Memory ran out. The table is the old one or the new one. |
 
 ## What's proved, and what isn't
@@ -153,8 +167,9 @@ The proofs start from the plan and the step as they were parsed, and from the by
 - The table reads back as the same owners, and only replaces a file that's a table of the same size.
 
 **Proved,** of the command:
-- It writes no bytes to a file but those of such a table, and replaces nothing unless it has built one. So a refusal, or a mistake in the plan or the previous table, leaves the table alone.
+- It writes no bytes to a file but those of such a table, apart from the attribute that records the run's start, and replaces nothing unless it has built one. So a refusal, or a mistake in the plan or the previous table, leaves the table alone.
 - A dry run writes no file. Any other run of a plan that exits with 0 or 4 has saved its table.
+- A run that finds a later run's start recorded on the table writes nothing. Recording the starts and comparing them is only tested.
 - Saving a first table, or one without `--step`, never exits with 4. That a step exits with 4 until it reaches its goal, and then with 0, is only tested.
 
 **Proved,** of every plan that's accepted: a rule whose label is a cluster's name has a line below it that sends to that cluster.
@@ -177,7 +192,8 @@ It's also proved that the arithmetic of fractions is exact, as is rounding one u
 - The report, whose counts and moves, and the kept buckets that it says moved, are compared with the saved tables.
 - That a dry run fails as the real run does when the table's folder is missing.
 - That a run doesn't panic or loop forever.
-- That the library's `io.update` hands over what the file holds and saves all of the new text, that a crash or a failing disk leaves the old table or the new one, and that two runs at once take turns, so that an earlier one can't undo a later one's plan.
+- That a run builds on what the file holds and saves all of the new text, and that a crash or a failing disk leaves the old table or the new one.
+- That runs take turns, that none saves over the table of one that started later, and that a killed one holds up no other. A run is held up or killed at each of its file operations, and up to four are run at once in varied orders.
 
 ## Speed
 There's no limit on clusters or rules. The time depends on how many clusters fill, and on how many splits share them. Other runs on the table wait meanwhile.

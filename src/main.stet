@@ -1,6 +1,6 @@
 // splits PLAN TABLE [--step SIZE] [--dry-run]
 //
-// This is the only module that touches files or prints.
+// Only this module and src/turns.stet touch files or print.
 import cli
 import file_details
 import io
@@ -16,6 +16,7 @@ import ./promises
 import ./report
 import ./source
 import ./step_size { StepSize }
+import ./turns
 
 // Compiles the traffic rules in PLAN into a bucket table, and explains each cluster's share. If
 // TABLE exists, it's the previous table, and is replaced by one that moves the fewest buckets.
@@ -30,9 +31,9 @@ Options is cli.Cli {
   plan_file as "PLAN", table_file as "TABLE", step as "--step SIZE", is_dry_run as "-n --dry-run"
 }
 
-// Only `run` changes a file, and only by `io.update`, which writes a draft and then publishes it.
-claim never uses files except [files.read, io.update]
-claim never uses io.update except [run]
+// Only `run` changes a file, and only by `turns.update`, which writes a draft and publishes it.
+claim never uses files except [files.read, turns.update]
+claim never uses turns.update except [run]
 
 // Nothing is written but the text of a table that was built, so a refusal leaves the old one alone.
 claim before Disk.write_at(_, at, data) {
@@ -46,6 +47,7 @@ table Problem | exit_code: u8 {
   bad_file    | 2
   bad_step    | 2
   report_lost | 3
+  overtaken   | 5
 }
 
 const unfinished_exit_code: u8 = 4
@@ -61,10 +63,11 @@ fn decode(file: Path, contents: [u8]) -> Str {
   contents.utf8() else fail bad_file(file, source.Mistake { line: none, message: "it isn't UTF-8" })
 }
 
-fn read_plan(file: Path) -> Plan {
-  contents = io.read(file)
+fn parse_plan(file: Path, contents: [u8]) -> Plan {
   plan_file.parse(decode(file, contents)) catch source.Mistake(e) { fail bad_file(file, e) }
 }
+
+fn read_plan(file: Path) -> Plan { parse_plan(file, io.read(file)) }
 
 fn wrong_size(found: Size, planned: Size) -> source.Mistake {
   sizes = "it has {plan.buckets_text(found)}, but the plan has {planned}"
@@ -127,21 +130,24 @@ fn check_folder(file: Path) {
 
 fn run(options: Options) -> Outcome {
   // A dry run changes no file.
-  claim if options.is_dry_run { io.update never called }
+  claim if options.is_dry_run { turns.update never called }
 
   // Any other run saves its table, or fails.
-  claim if succeeds and not options.is_dry_run { io.update returned _ }
+  claim if succeeds and not options.is_dry_run { turns.update returned _ }
 
   // The table is built for the plan that was read.
-  claim before build(input, _, _, _) { last read_plan returned read and identical(read, input) }
+  claim before build(input, _, _, _) { last parse_plan returned read and identical(read, input) }
 
   // It's the table that was built that says whether the goal is reached.
   claim if succeeds {
     last build returned output and result.is_finished == output.outcome.is_finished
   }
 
+  launched = turns.now()
   plan_path = options.plan_file.path()
-  var input = read_plan(plan_path)
+  plan_text = io.read(plan_path)
+  received = turns.now()
+  var input = parse_plan(plan_path, plan_text)
   file = options.table_file.path()
   if options.is_dry_run {
     contents = io.read(file) catch io.Error { reason: :missing, .. } {
@@ -154,10 +160,11 @@ fn run(options: Options) -> Outcome {
 
   // A pipe can only be read once, and waiting for it in a turn would hold up other runs.
   is_plain_file = io.stat(plan_path)?.kind is some(:file)
+  started = if is_plain_file { launched } else { received }
 
   // Runs take turns here, so each one's moves are counted from the table that it replaces.
   var outcome = Outcome { report: "", is_finished: false }
-  io.update(file, contents => {
+  turns.update(file, started, contents => {
     // What's saved keeps the rules, and its moves are counted from what the file holds.
     claim if succeeds {
       promises.may_replace(input, options.step, contents, result, outcome.is_finished)
@@ -170,7 +177,12 @@ fn run(options: Options) -> Outcome {
     output = build(input, options.step, file, contents)
     outcome = output.outcome
     output.table_text.into_bytes()
-  })
+  }) catch turns.Overtaken(_) {
+    fail Failure {
+      problem: :overtaken,
+      message: "{file}: a run that started later has saved this table, so nothing was written",
+    }
+  }
 
   outcome
 }

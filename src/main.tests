@@ -64,9 +64,9 @@ test "a kept bucket stays put while README.md's example is varied" with scenario
 test "README.md's example" with scenarios {
   with_tool(() => {
     write_file("world.plan", world_plan)
-    write_file("drained.plan", world_plan.replace("cap 45%", "drained"))
     expect run_command("world.plan world.table").exit_code == 0
-    expect run_command("drained.plan world.table").stdout.ends_with("""
+    write_file("world.plan", world_plan.replace("cap 45%", "drained"))
+    expect run_command("world.plan world.table").stdout.ends_with("""
       Changing owner: 400 buckets (40%)
         us-east -> us-west: 100 buckets (0-99)
         us-east -> overflow: 300 buckets (100-399)
@@ -920,7 +920,7 @@ test "two commands at once act as if one ran after the other" (
   first: Concurrent,
   second: Concurrent,
 ) with scenarios {
-  with_tool(() => check_concurrent(first.arguments, second.arguments))
+  with_tool(() => check_concurrent(first.arguments, second.arguments, busy: ["started later"]))
 }
 
 // Pauses a run before one of its file operations. Meanwhile the plan is changed, and run again.
@@ -938,7 +938,7 @@ fn table_after_overlap(operation: Int, new_plan: Str) -> Text? {
   )
 
   later = try second
-  expect first.exit_code == 0 and later.exit_code == 0
+  expect (first.exit_code == 0 or first == overtaken("table")) and later.exit_code == 0
   read_file("table")
 }
 
@@ -982,10 +982,41 @@ test "wherever a run is held up, it doesn't replace a later run's table" with sc
   })
 }
 
+test "wherever a run is killed, a drain that's waiting goes through" with scenarios {
+  with_tool(() => {
+    operation = each(1..=50)
+    (_, second) = sim.pause_at_file_operation(
+      operation,
+      5s,
+      () => start_command("even table").wait_for_exit(1m),
+      earlier => {
+        drain = start_command("drain table")
+        _ = tasks.sleep(1s)
+        sim.kill(earlier)
+        drain.wait_for_exit(1s)
+      },
+    )
+
+    exit_code = second else return
+    expect operation < 50  // So no operation was left out.
+    expect exit_code == 0 and read_file("table") == all_to("a")
+  })
+}
+
 fn all_to(owner: Str) -> Text { List.filled_by(4, bucket => "{bucket} {owner}\n").join("") }
 
 fn overtaken(file: Str) -> CommandResult {
   failure(5, "{file}: a run that started later has saved this table, so nothing was written")
+}
+
+// Any of a run's calls may be held up, but not its start, so that runs start in the order given.
+fn start_promptly(arguments: Str) -> scenarios.HostProcess {
+  sim.set_max_delay(0s)
+  process = start_command(arguments)
+  _ = tasks.sleep(1ms)
+  sim.set_max_delay(4s)
+  _ = tasks.sleep(5ms)
+  process
 }
 
 type Owner = a | b | c
@@ -998,12 +1029,7 @@ test "however runs overlap, the last to start has the last word" (owners: Owners
     }
 
     codes = simulate(only: [], () => {
-      sim.set_max_delay(4s)
-      runs = owners.map(owner => {
-        _ = tasks.sleep(10ms)
-        start_command("{owner.name} live")
-      })
-
+      runs = owners.map(owner => start_promptly("{owner.name} live"))
       runs.map(process => process.wait_for_exit(10m))
     })
 

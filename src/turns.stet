@@ -1,0 +1,170 @@
+// Lets runs on one table take turns, so that none saves over the table of one that started later.
+//
+// Waiting runs get their turns in no order. So each table is stamped with the start of the run that
+// saved it, and a run gives way to a later stamp. The stamp has to arrive with the table, or a run
+// could slip in between them. `io.update` can't stamp its draft, so its steps are taken here.
+import clock { Timer }
+import file_details
+import io
+import system { Disk, FileTime }
+import unix { FileControl, FileInfo, Process }
+
+// A moment by two clocks, in nanoseconds. `since_boot` doesn't jump when the date is set, so it's
+// the stamp. On a disk that has no attributes, `wall` is the stamp, as the modification time.
+pub type Instant { since_boot: Int, wall: Int }
+
+pub fn now() -> Instant {
+  Instant { since_boot: Process.read_clock(:since_boot), wall: Process.read_clock(:wall) }
+}
+
+const attribute = "user.splits.started"
+
+// A run that started later has saved the table.
+pub data Overtaken {}
+
+// Waits for a turn, passes `make` what the file holds, or none if it's missing, and saves what it
+// returns. If another program changes the file meanwhile, this begins again.
+pub fn update<E>(file: Path, started: Instant, make: fn([u8]?) -> List<u8> fails E | io.Error) {
+  claim if succeeds { last use_turn returned true }
+
+  // Contents only change by a draft that's written and then published.
+  claim never uses files except [
+    files.read,
+    locate,
+    wait_for_turn,
+    stamp,
+    stamp_in_place,
+    file_details.set_metadata,
+    io.File.write_at,
+    io.File.sync,
+    publish,
+    Disk.unlink,
+    io.sync_parent,
+  ]
+
+  loop {
+    place = locate(file)
+    draft = wait_for_turn(file, place)
+    is_saved = use_turn(file, place, draft, started, make) catch e {
+      _ = Disk.unlink(draft.handle)
+      fail e
+    }
+
+    _ = Disk.unlink(draft.handle)  // It's gone already if it was published.
+    if is_saved { return io.sync_parent(place.path) }
+  }
+}
+
+// Where a table is saved, which is where it leads if it's a link.
+type Place { path: Path, folder: io.File, name: List<u8> }
+
+fn locate(file: Path) -> Place {
+  path = file_details.resolve_link(file)
+  name = path.name() else fail io.error(file, :invalid)
+  if path.display().ends_with("/") { fail io.error(file, :invalid) }
+  match Disk.open_to_change(:path(path)) {
+    :ok(folder) => Place { path, folder: io.File.of(folder, file.display()), name: name.bytes }
+    :failed(reason) => fail io.error(file, reason)
+  }
+}
+
+fn Place.is_same(self, other: Place) -> Bool {
+  @name == other.name and @folder.stat().is_same_file(other.folder.stat())
+}
+
+// Returns the draft of the next table. There's one at a time, and a dead run's doesn't count.
+fn wait_for_turn(file: Path, place: Place) -> io.File {
+  began = Clock.monotonic()
+  var has_said = false
+  loop {
+    match Disk.draft_in_turn(place.folder.handle, place.name, :writable, none) {
+      :ok(draft) => return io.File.of(draft, file.display())
+      :failed(:busy) => if Timer.sleep(5ms) is not :woke { fail io.error(file, :busy) }
+      :failed(reason) => fail io.error(file, reason)
+    }
+
+    if not has_said and Clock.monotonic() - began > 10s {
+      io.print_error("waiting for the lock on {file}: end the run that has it")
+      has_said = true
+    }
+  }
+}
+
+// Returns false, having saved nothing, if another program has changed the file.
+fn use_turn<E>(
+  file: Path,
+  place: Place,
+  draft: io.File,
+  started: Instant,
+  make: fn([u8]?) -> List<u8> fails E | io.Error,
+) -> Bool {
+  // A run that finds a later stamp writes nothing, and leaves that stamp alone.
+  claim before stamp(_, _) { last is_overtaken returned false }
+  claim before Disk.write_at(_, _, _) { last is_overtaken returned false }
+  claim before publish(_) { last is_overtaken returned false and stamp returned _ }
+
+  claim if succeeds and result { publish returned _ or stamp_in_place returned _ }
+
+  if is_overtaken(file, started) { fail Overtaken {} }
+  contents = read_if_present(file)
+  text = make(contents)
+
+  // A table that's right already stays in place, if it can take the stamp there.
+  has_attributes = stamp(draft, started)
+  is_in_place = has_attributes and contents == text
+  if not is_in_place {
+    draft.write_at(0, text)
+    if not has_attributes {
+      file_details.set_metadata(draft, modified: FileTime.from_nanos(started.wall))
+    }
+
+    draft.sync()
+  }
+
+  if read_if_present(file) != contents or not place.is_same(locate(file)) { return false }
+  if is_in_place { stamp_in_place(file, started) } else { publish(draft) }
+  true
+}
+
+fn read_if_present(file: Path) -> List<u8>? {
+  io.read(file) catch io.Error { reason: :missing, .. } { return none }
+}
+
+// A stamp from the future is no run's start. It's from before a restart, or from another machine.
+fn is_overtaken(file: Path, started: Instant) -> Bool {
+  saved = io.open(file) catch io.Error { reason: :missing, .. } { return false }
+  match FileInfo.get_attribute(saved.handle, attribute) {
+    :ok(digits) => digits.to_int() is some(other) and started.since_boot < other <= now().since_boot
+    :failed(:missing) => false
+    :failed(:unsupported) =>
+      saved.stat().modified.to_nanos() is some(other) and started.wall < other <= now().wall
+    :failed(reason) => fail saved.error(reason)
+  }
+}
+
+// Returns false if the disk has no attributes, or if a umask has made the file read-only.
+fn stamp(saved: io.File, started: Instant) -> Bool {
+  match FileControl.set_attribute(saved.handle, attribute, "{started.since_boot}") {
+    :done => true
+    :failed(:unsupported | :denied) => false
+    :failed(reason) => fail saved.error(reason)
+  }
+}
+
+fn stamp_in_place(file: Path, started: Instant) {
+  saved = match Disk.open(:path(file), :manage, :default) {
+    :ok(handle) => io.File.of(handle, file.display())
+    :failed(reason) => fail io.error(file, reason)
+  }
+
+  if not stamp(saved, started) { fail saved.error(:denied) }
+  saved.sync()
+}
+
+fn publish(draft: io.File) {
+  match Disk.publish(draft.handle, false, false) {
+    :done => {}
+    :failed(reason) => fail draft.error(reason)
+    else => fail draft.error(:busy)
+  }
+}
