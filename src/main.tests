@@ -909,6 +909,92 @@ test "the top rule may send to a cluster called keep" with scenarios {
   })
 }
 
+test "a tie goes to the cluster that would lose a kept bucket, and stays with it" with scenarios {
+  with_tool(() => {
+    tie_plan = """
+      buckets 6
+      cluster a
+      cluster b
+      cluster c
+      keep 3-5
+      split
+        5 a
+        5 b
+        2 c
+      """
+    write_file("tie.plan", tie_plan)
+    write_table("t", [("a", 3), ("b", 3)])
+    tie_report = """
+      cluster     share  buckets  before  change
+      a        ~41.667%        2       3      -1
+      b        ~41.667%        3       3       0
+      c        ~16.667%        1       0      +1
+
+      a: 2 buckets
+        Line 7 sends it ~41.667%
+          by way of 5/12 of the split on line 6
+        Its exact share is 5/2 buckets (2.5), which is rounded down.
+
+      b: 3 buckets
+        Line 8 sends it ~41.667%
+          by way of 5/12 of the split on line 6
+        Its exact share is 5/2 buckets (2.5), which is rounded up.
+
+      c: 1 bucket
+        Line 9 sends it ~16.667%
+          by way of 2/12 of the split on line 6
+
+      Changing owner: 1 bucket (~16.667%)
+        a -> c: 1 bucket (2)
+
+      The table is saved.
+
+      """
+    expect run_command("tie.plan t") == CommandResult { stdout: tie_report }
+    expect saved_owners("t").join("") == "aacbbb"
+
+    other_plan = """
+      buckets 6
+      cluster a
+      cluster b
+      cluster c
+      keep 0-2
+      split
+        5 a
+        5 b
+        2 c
+      """
+    write_file("other.plan", other_plan)
+    other_report = """
+      cluster     share  buckets  before  change
+      a        ~41.667%        2       2       0
+      b        ~41.667%        3       3       0
+      c        ~16.667%        1       1       0
+
+      a: 2 buckets
+        Line 7 sends it ~41.667%
+          by way of 5/12 of the split on line 6
+        Its exact share is 5/2 buckets (2.5), which is rounded down.
+
+      b: 3 buckets
+        Line 8 sends it ~41.667%
+          by way of 5/12 of the split on line 6
+        Its exact share is 5/2 buckets (2.5), which is rounded up.
+
+      c: 1 bucket
+        Line 9 sends it ~16.667%
+          by way of 2/12 of the split on line 6
+
+      No bucket changes owner.
+
+      The table is saved.
+
+      """
+    expect run_command("other.plan t") == CommandResult { stdout: other_report }
+    expect saved_owners("t").join("") == "aacbbb"
+  })
+}
+
 table Concurrent | arguments: Str {
   even           | "even table"
   drain          | "drain table"
