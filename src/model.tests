@@ -66,6 +66,14 @@ pub fn Sketch.add_keeps(edit self, edit rng: random.Rng) {
   }
 }
 
+// Keeps so many buckets that a cluster often has more kept ones than its share.
+pub fn Sketch.add_many_keeps(edit self, edit rng: random.Rng) {
+  odds = 1 + rng.below(4)
+  for bucket in 0..@buckets {
+    if rng.below(4) < odds { @keeps.push((bucket, bucket)) }
+  }
+}
+
 pub fn Sketch.is_kept(self, bucket: Int) -> Bool {
   @keeps.any(((first, last)) => first <= bucket <= last)
 }
@@ -313,6 +321,19 @@ pub fn random_counts(edit rng: random.Rng, clusters: Int, total: Int) -> List<Si
   for _ in 1..clusters { cuts.push(rng.below(total + 1)) }
   cuts.sort()
   List.filled_by(clusters, at => cuts[at + 1] - cuts[at])
+}
+
+// Makes a table in which most clusters have their shares rounded up, so that more of them hold a
+// spare bucket than can keep one. Each owner is a position in `names`.
+pub fn Sketch.random_crowd(self, shares: [F64], edit rng: random.Rng) -> List<Size> {
+  var owners = List<Size>()
+  for at in rng.sample(@declared, @declared.size) {
+    for _ in 0..shares[at].ceil().to_int_clamped(0, @buckets) { owners.push(at) }
+  }
+
+  owners.truncate(@buckets)
+  rng.shuffle(edit owners)
+  owners
 }
 
 // How many of these buckets each declared cluster owns.

@@ -1,4 +1,5 @@
 import random
+import ./bucket_table { BucketTable }
 import ./compiler
 import ./flow
 import ./model
@@ -60,6 +61,34 @@ test "the counts are the nearest that keep every rule and cluster within a bucke
     expect ways.has(counts)
     expect not ways.any(way => shortfall(shares, way).is_below(shortfall(shares, counts)))
   }
+}
+
+test "of the nearest counts, those that move the fewest kept buckets are chosen" (seed: u64) {
+  var rng = random.new(seed)
+  buckets = 1 + rng.below(20)
+  for free in [model.random_ties(edit rng, buckets), model.random_sketch(edit rng, buckets)] {
+    var sketch = copy free
+    sketch.add_many_keeps(edit rng)
+    input = plan_file.parse(sketch.source())
+    owners = sketch.random_crowd(sketch.shares() else continue, edit rng)
+    compiled = compiler.compile(input, BucketTable { names: model.names, owners })
+    shares = compiled.flow.shares
+    ways = every_rounding(input, compiled.flow.carried, 0).filter(way => is_each_near(shares, way))
+    counts = compiled.counts.map(count => Int(count))
+    expect not ways.any(way => shortfall(shares, way).is_below(shortfall(shares, counts)))
+
+    nearest = ways.filter(way => shortfall(shares, way) == shortfall(shares, counts))
+    before = owners.map(owner => model.names[owner])
+    expect nearest.min_by(way => cost(sketch, before, way)) == counts
+  }
+}
+
+// The kept buckets that these counts move, then all that they move, and then a key that's lowest if
+// the spares go to the clusters that are declared first.
+fn cost(sketch: model.Sketch, before: [Text], counts: [Int]) -> (Int, Int, List<Int>) {
+  after = sketch.reassign(before, counts.map(count => Size(count)))
+  moved = List.filled_by(after.size, at => Int(at)).filter(at => before[at] != after[at])
+  (moved.count(bucket => sketch.is_kept(bucket)), moved.size, counts.map(count => -count))
 }
 
 fn is_each_near(shares: [Fraction], counts: [Int]) -> Bool {
