@@ -16,14 +16,14 @@
 10. No step moves more buckets than the step or the forced moves, whichever is more. A move is forced only if its cluster is drained, isn't in the plan, or holds more than its cap.
 11. The goal is the counts that the same run would give without `--step`. Repeating one plan and step reaches the first run's goal in the steps announced, and no bucket moves twice.
 12. A kept bucket stays with its cluster, in a whole run and in every step, unless the cluster's new count is less than the kept buckets that it had. Then the cluster is left with nothing but kept buckets.
-13. `keep` changes no share and no count, so adding or removing a line moves nothing by itself. A first table is the same with or without it.
+13. Where a tie in rounding shares lets either a kept bucket or another move, the other moves. That's the only way in which `keep` changes a count, and it changes no share. Adding or removing a line moves nothing by itself, and a first table is the same with or without it.
 14. Once a run has saved my table, no run that started before it replaces that table. A drain that waits behind just one run still goes through, and a killed run holds up no other.
 
 ## Other rules
 - A sliver shrinks with its split, and gets nothing if the other branches are all drained. So a plan can be refused while a sliver's cluster has room.
 - A plan fits only if its exact shares fit, and a sliver isn't rounded up to make it. With 1,024 buckets, `99% prod` at `cap 99%` beside `sliver 1% trial` is refused.
 - A cluster with too many buckets gives up its highest that aren't kept, and only then its highest kept ones. Freed buckets are handed out in rising order, to clusters in the order that they're declared.
-- `keep` doesn't decide who gets a spare bucket, or which cluster a step takes from, even where that would save or delay a kept bucket's move.
+- `keep` doesn't beat a larger remainder, stop a cluster from being passed over, or decide which cluster a step takes from, even where that would save or delay a kept bucket's move.
 - A kept bucket that had to move is then kept with its new cluster.
 - Only the previous table is remembered, so a cluster that's drained and restored may get other buckets than it had.
 - Clusters are matched by name, with case. Renaming one moves all its buckets.

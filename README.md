@@ -105,9 +105,9 @@ A shrinking cluster gives up its highest buckets, so the same visitors may move 
     keep 599
     keep 390-399
 
-A kept bucket stays with the cluster that has it in the previous table, in a whole run and in every step. The cluster gives up its highest buckets that aren't kept. `keep` changes no share or count, so a first table is the same without it, and adding or removing a line moves nothing by itself.
+A kept bucket stays with the cluster that has it in the previous table, in a whole run and in every step. The cluster gives up its highest buckets that aren't kept. `keep` changes no share, and changes a count only by deciding a tie for a spare bucket. A first table is the same without it, and adding or removing a line moves nothing by itself.
 
-So `keep` never overrides a drain, a cap or a share. If a cluster is left with fewer buckets than it had kept ones, or with none because it's drained, has finished leaving or isn't in the plan, its highest kept buckets move too. The run succeeds, and its report names them, as does a dry run's:
+`keep` never overrides a drain, a cap or a share. If a cluster is left with fewer buckets than it had kept ones, or with none because it's drained, has finished leaving or isn't in the plan, its highest kept buckets move too. The run succeeds, and its report names them, as does a dry run's:
 
     Kept, but moved: 10 buckets (390-399), since no other bucket could move instead.
 
@@ -139,7 +139,7 @@ A label names a rule in the report, and sends no traffic. So it may only be a cl
 
 When a branch is full or drained, the split's other branches share its traffic by their weights. When none but slivers can take more, the split is full, and the rule above it sends the rest elsewhere. If the top rule is full before all the traffic is placed, the plan is refused. Traffic flows down all of a split's branches at once, so branches that share a cluster fill it in proportion to what they send.
 
-Each exact share is rounded down, and the spare buckets go to the largest remainders. A tie goes to a cluster that already has the extra bucket, and then to the one that's declared first. A cluster is passed over if its spare would leave a split, a fallback or a branch a whole bucket away from its own exact share. So an even split between two regions stays even, however many clusters they have.
+Each exact share is rounded down, and the spare buckets go to the largest remainders. A tie goes to a cluster that would lose a kept bucket without the spare, then to one that already has the extra bucket, and then to the one that's declared first. A cluster is passed over if its spare would leave a split, a fallback or a branch a whole bucket away from its own exact share. So an even split between two regions stays even, however many clusters they have.
 
 ## Exit codes
 | Code | Meaning |
@@ -187,7 +187,7 @@ It's also proved that the arithmetic of fractions is exact, as is rounding one u
 - That a sliver doesn't grow, and that rounding keeps a whole region or sliver less than a bucket from its share.
 - That a step moves as many buckets as it may, and divides them in proportion. Its counts are compared with a model's, on random plans that change between steps.
 - That repeating one plan and step reaches the first run's goal in the steps announced, and moves no bucket twice.
-- That `keep` lines change no count and no first table.
+- That `keep` lines decide a tie so that the fewest kept buckets move, which is compared with every rounding that the shares allow. That they change no other count, and no first table.
 - Who gets the spare buckets, and that a cluster gives up its highest buckets. The moves are compared with a model's.
 - The report, whose counts and moves, and the kept buckets that it says moved, are compared with the saved tables.
 - That a dry run fails as the real run does when the table's folder is missing.

@@ -78,7 +78,9 @@ pub fn compile(input: Plan, previous: BucketTable?, step: BucketCount? = none) -
   before = previous_owners(input, previous)
   var spares = Spares(input, poured.carried, poured.shares)
   held = count_held(input, before)
-  goal = rounding.round_shares(poured.shares, held, input.buckets, id => spares.send_one(id))
+  is_kept = input.mark_kept()
+  kept = count_kept(input, before, is_kept)
+  goal = rounding.round_shares(poured.shares, held, kept, input.buckets, id => spares.send_one(id))
 
   remaining = List.filled_by(held.size, id => input.clusters[id].may_keep(held[id], input.buckets))
   forced = input.buckets - remaining.sum()
@@ -88,7 +90,6 @@ pub fn compile(input: Plan, previous: BucketTable?, step: BucketCount? = none) -
     goal
   }
 
-  is_kept = input.mark_kept()
   owners = assignment.assign(before, is_kept, counts)
   next = BucketTable { names: input.cluster_names(), owners }
   proof counts_by_name(input, next.owners, next.by_bucket(), counts)
@@ -134,4 +135,14 @@ fn count_held(input: Plan, before: [Size?]) -> List<Size> {
   }
 
   held
+}
+
+// How many kept buckets each cluster has.
+fn count_kept(input: Plan, before: [Size?], is_kept: [Bool]) -> List<Size> {
+  var kept = List<Size>.filled(input.clusters.size, 0)
+  for bucket, owner in before {
+    if is_kept[bucket] and owner is some(cluster) { kept[cluster] += 1 }
+  }
+
+  kept
 }

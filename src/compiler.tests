@@ -1,5 +1,6 @@
 import random
 import tasks
+import ./fraction { Fraction }
 import ./model
 import ./plan_file
 
@@ -188,7 +189,18 @@ test "steps reach the first run's goal as announced, and move no bucket twice" (
   }
 }
 
-test "keep lines choose which buckets move, and change no count" (seed: u64) {
+// The remainders of the shares that are rounded up, whichever clusters have them.
+fn remainders_won(compiled: Compiled) -> List<Text> {
+  var won = List<Text>()
+  for id, share in compiled.flow.shares {
+    floor = share.floor()
+    if compiled.goal[id] > floor { won.push("{share.minus(Fraction(floor))}") }
+  }
+
+  won.sorted()
+}
+
+test "keep lines choose which buckets move, and change a count only by a tie" (seed: u64) {
   var rng = random.new(seed)
   buckets = 1 + rng.below(40)
   for free in [model.random_sketch(edit rng, buckets), model.random_ties(edit rng, buckets)] {
@@ -200,9 +212,25 @@ test "keep lines choose which buckets move, and change no count" (seed: u64) {
 
     start = random_table(edit rng, sketch)
     whole = compile(input, start)
-    expect whole.counts == compile(plain, start).counts
+    expect remainders_won(whole) == remainders_won(compile(plain, start))
     expect owner_names(whole.next) == sketch.reassign(owner_names(start), whole.counts)
     expect compile(plain, whole.next).next == whole.next
     for step in [1, 1 + rng.below(buckets)] { expect_steps_to_goal(sketch, start, step) }
+  }
+}
+
+test "a tie that keep lines decide stays decided, in steps and under other lines" (seed: u64) {
+  var rng = random.new(seed)
+  free = model.random_ties(edit rng, 1 + rng.below(20))
+  var sketch = copy free, other = copy free
+  sketch.add_many_keeps(edit rng)
+  other.add_many_keeps(edit rng)
+  owners = sketch.random_crowd(sketch.shares() else panic("no cluster has a cap"), edit rng)
+  start = BucketTable { names: model.names, owners }
+  expect_steps_to_goal(sketch, start, 1)
+
+  settled = compile(plan_file.parse(sketch.source()), start).next
+  for later in [free, sketch, other] {
+    expect compile(plan_file.parse(later.source()), settled).next == settled
   }
 }

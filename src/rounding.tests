@@ -3,7 +3,7 @@ fn shares_of(total: Size, weights: [Size]) -> List<Fraction> {
 }
 
 fn round_freely(shares: [Fraction], held: [Size], total: Size) -> List<Size> {
-  round_shares(shares, held, total, _ => true)
+  round_shares(shares, held, List.filled(held.size, 0), total, _ => true)
 }
 
 test "the largest remainders get the spare buckets, whoever holds them now" {
@@ -16,6 +16,14 @@ test "a tie goes to the cluster that has the bucket, and then to the first" {
   expect round_freely(thirds, [3, 3, 4], 10) == [3, 3, 4]
   expect round_freely(thirds, [3, 0, 3], 10) == [4, 3, 3]
   expect round_freely(thirds, [0, 1, 9], 10) == [3, 3, 4]
+}
+
+test "a kept bucket only decides a tie if it would move without the spare" {
+  thirds = shares_of(10, [1, 1, 1])
+  expect round_shares(thirds, [4, 6, 0], [3, each(4, 6), 0], 10, _ => true) == [3, 4, 3]
+  expect round_shares(thirds, [4, 6, 0], [0, 3, 0], 10, _ => true) == [4, 3, 3]
+  expect round_shares(thirds, [4, 6, 0], [4, 6, 0], 10, _ => true) == [4, 3, 3]
+  expect round_shares(thirds, [4, 6, 0], [0, 6, 0], 10, id => id != 1) == [4, 3, 3]
 }
 
 test "a whole share is never rounded up" {

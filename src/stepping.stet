@@ -52,5 +52,5 @@ fn apportion(amount: Size, needs: [Size]) -> List<Size> {
     fraction.compares_as(shares[id], part.top() * need, part.bottom(), need, 1)
   }
 
-  rounding.round_shares(shares, held: zeros, total: amount, send_spare: _ => true)
+  rounding.round_shares(shares, held: zeros, kept: zeros, total: amount, send_spare: _ => true)
 }
