@@ -995,6 +995,95 @@ test "a tie goes to the cluster that would lose a kept bucket, and stays with it
   })
 }
 
+test "a larger remainder wins over a kept bucket" with scenarios {
+  with_tool(() => {
+    text = """
+      buckets 6
+      cluster a
+      cluster b
+      cluster c
+      keep 3-5
+      split
+        26 a
+        24 b
+        10 c
+      """
+    write_file("uneven.plan", text)
+    write_table("t", [("a", 3), ("b", 3)])
+    report = """
+      cluster     share  buckets  before  change
+      a        ~43.333%        3       3       0
+      b             40%        2       3      -1
+      c        ~16.667%        1       0      +1
+
+      a: 3 buckets
+        Line 7 sends it ~43.333%
+          by way of 26/60 of the split on line 6
+        Its exact share is 13/5 buckets (2.6), which is rounded up.
+
+      b: 2 buckets
+        Line 8 sends it 40%
+          by way of 24/60 of the split on line 6
+        Its exact share is 12/5 buckets (2.4), which is rounded down.
+
+      c: 1 bucket
+        Line 9 sends it ~16.667%
+          by way of 10/60 of the split on line 6
+
+      Changing owner: 1 bucket (~16.667%)
+        b -> c: 1 bucket (5)
+      Kept, but moved: 1 bucket (5), since no other bucket of the same cluster could move instead.
+
+      The table is saved.
+
+      """
+    expect run_command("uneven.plan t") == CommandResult { stdout: report }
+    expect saved_owners("t").join("") == "aaabbc"
+  })
+}
+
+test "a step may take a kept bucket while another cluster has others" with scenarios {
+  with_tool(() => {
+    text = """
+      buckets 6
+      cluster a leaving
+      cluster b leaving
+      cluster c
+      keep 0-2
+      c
+      """
+    write_file("leave.plan", text)
+    write_table("t", [("a", 3), ("b", 3)])
+    report = """
+      cluster  share  buckets  before  change  goal
+      a           0%        2       3      -1     0  leaving
+      b           0%        3       3       0     0  leaving
+      c         100%        1       0      +1     6
+
+      a: 2 buckets, on the way to 0
+        No rule sends to it.
+        It is leaving.
+
+      b: 3 buckets, on the way to 0
+        No rule sends to it.
+        It is leaving.
+
+      c: 1 bucket, on the way to 6
+        Line 6 sends it 100%
+
+      Changing owner: 1 bucket (~16.667%)
+        a -> c: 1 bucket (2)
+      Kept, but moved: 1 bucket (2), since no other bucket of the same cluster could move instead.
+      Still to move: 5 buckets (~83.333%), in 5 more steps.
+
+      The table is saved.
+
+      """
+    expect run_command("leave.plan t --step 1") == CommandResult { exit_code: 4, stdout: report }
+    expect saved_owners("t").join("") == "aacbbb"
+  })
+}
+
 table Concurrent | arguments: Str {
   even           | "even table"
   drain          | "drain table"
