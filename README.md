@@ -109,7 +109,7 @@ A kept bucket stays with the cluster that has it in the previous table, in a who
 
 `keep` never overrides a drain, a cap or a share. If a cluster is left with fewer buckets than it had kept ones, or with none because it's drained, has finished leaving or isn't in the plan, its highest kept buckets move too. The run succeeds, and its report names them, as does a dry run's:
 
-    Kept, but moved: 10 buckets (390-399), since no other bucket could move instead.
+    Kept, but moved: 10 buckets (390-399), since no other bucket of the same cluster could move instead.
 
 ## Runs that overlap
 Runs on one table take turns, in no set order. Each uses PLAN as it is when its turn comes, unless it's a pipe. A run never saves over the table of one that started after it. It has its turn first, or else it writes nothing, says why, and exits with 5. That's so even if the later run found the table right already. The last run to start is never refused for this, and a killed run holds up no other. A run whose plan is a pipe starts once it has read it. A dry run takes no turn.

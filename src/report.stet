@@ -84,7 +84,7 @@ fn describe_kept_moves(input: Plan, all_moves: [Move]) -> Text {
   if moved.is_empty() { return "" }
 
   amount = "{plan.buckets_text(moved.size)} ({moves.as_ranges(moved)})"
-  "Kept, but moved: {amount}, since no other bucket could move instead.\n"
+  "Kept, but moved: {amount}, since no other bucket of the same cluster could move instead.\n"
 }
 
 fn describe_step(input: Plan, compiled: Compiled, step: BucketCount) -> Text {

@@ -103,7 +103,7 @@ test "the report names the kept buckets that had to move" {
   previous = "0 b\n1 b\n2 b\n3 gone\n4 c\n5 b\n"
   expect report_on("keep 2-5\n{sample}", previous, step: 1).ends_with("""
       gone -> c: 1 bucket (3)
-    Kept, but moved: 3 buckets (2-3, 5), since no other bucket could move instead.
+    Kept, but moved: 3 buckets (2-3, 5), since no other bucket of the same cluster could move instead.
     Forced: 5 buckets, which is more than the step of 1.
 
     """)
