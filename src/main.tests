@@ -1084,6 +1084,47 @@ test "a step may take a kept bucket while another cluster has others" with scena
   })
 }
 
+test "a trial that's rounded to no bucket is flagged" with scenarios {
+  with_tool(() => {
+    text = """
+      buckets 100
+      cluster prod
+      cluster trial
+      cluster idle
+      split
+        99.6% prod
+        sliver 0.4% trial
+      """
+    write_file("trial.plan", text)
+    report = """
+      cluster  share  buckets  before  change
+      prod     99.6%      100       0    +100
+      trial     0.4%        0       0       0  rounded to none
+      idle        0%        0       0       0
+
+      prod: 100 buckets
+        Line 6 sends it 99.6%
+          by way of 99.6% of the split on line 5
+        Its exact share is 498/5 buckets (99.6), which is rounded up.
+
+      trial: 0 buckets
+        Line 7 sends it 0.4%
+          by way of a 0.4% sliver of the split on line 5
+        Its exact share is 2/5 buckets (0.4), which is rounded down.
+
+      idle: 0 buckets
+        No rule sends to it.
+
+      There's no previous table, so every bucket is new.
+
+      The table is saved.
+
+      """
+    expect run_command("trial.plan t") == CommandResult { stdout: report }
+    expect saved_owners("t") == List<Text>.filled(100, "prod")
+  })
+}
+
 table Concurrent | arguments: Str {
   even           | "even table"
   drain          | "drain table"
