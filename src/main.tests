@@ -1325,6 +1325,15 @@ fn expect_report_matches(printed: Str, sketch: model.Sketch, before: [Text], aft
   expect replayed == after
 }
 
+// A row has the note just if its cluster has a share and its goal is no bucket.
+fn expect_empty_shares_flagged(printed: Str, sketch: model.Sketch, goal: [Size]) {
+  shares = sketch.shares() else panic("the plan fits")
+  lines = printed.lines()
+  for row, at in sketch.declared {
+    expect lines[row + 1].ends_with("  rounded to none") == (shares[at] > 1e-7 and goal[row] == 0)
+  }
+}
+
 // The right buckets moved, and the report names those of them that are kept.
 fn expect_keeps_follow(printed: Str, sketch: model.Sketch, before: [Text], after: [Text]) {
   if before.is_empty() { return }
@@ -1353,6 +1362,7 @@ fn expect_run_follows(sketch: model.Sketch) {
   expect_follows_plan(sketch, shares, before, after)
   expect_report_matches(stdout, sketch, before, after)
   expect_keeps_follow(stdout, sketch, before, after)
+  expect_empty_shares_flagged(stdout, sketch, sketch.counts(after))
   expect run_command("plan live").stdout.contains("No bucket changes owner.")
   expect saved_owners("live") == after
 }
@@ -1405,6 +1415,7 @@ fn expect_step_follows(sketch: model.Sketch, step: Int) {
   expect result.stdout.contains("\nForced: ") == (sketch.buckets - remaining.sum() > step)
   expect_report_matches(result.stdout, sketch, before, after)
   expect_keeps_follow(result.stdout, sketch, before, after)
+  expect_empty_shares_flagged(result.stdout, sketch, goal)
 }
 
 test "the plan may change between steps" (seed: u64, edits: Edits) with scenarios {
