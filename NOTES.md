@@ -27,7 +27,7 @@
 - A kept bucket that had to move is then kept with its new cluster.
 - Only the previous table is remembered, so a cluster that's drained and restored may get other buckets than it had.
 - Clusters are matched by name, with case. Renaming one moves all its buckets.
-- A share of less than a bucket may be rounded to none, and a sliver may be rounded up by less than a bucket. Only a cap is never passed.
+- A share of less than a bucket may be rounded to none, which gets a note but doesn't change the exit code. A sliver may be rounded up by less than a bucket. Only a cap is never passed.
 - The number of buckets can't change, since a balancer would then hash nearly every visitor to another bucket. A file that isn't a table of the plan's size, even an empty one, is never overwritten.
 - A table that's a link is saved where the link leads, so that's the folder which has to exist.
 - A run that gives way to a later one exits with 5, even if it would have saved the same table, or its plan wouldn't have fit.

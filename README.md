@@ -60,7 +60,7 @@ The second report has a paragraph like us-west's for each cluster:
 
     The table is saved.
 
-A `~` marks a number that's rounded for display.
+A `~` marks a number that's rounded for display. A cluster whose share is above 0, but whose goal is no bucket, has the note `rounded to none`.
 
 ## Moving in steps
 `--step 50` allows 50 buckets to move. `--step 2.5%` is a part of the whole table, rounded down. A step has to be at least one bucket, and may exceed the table. The run exits with 4 until it reaches its *goal*, which is the counts that it would give without `--step`. So this restores us-east from the example, by 5% a minute:
@@ -189,7 +189,7 @@ It's also proved that the arithmetic of fractions is exact, as is rounding one u
 - That repeating one plan and step reaches the first run's goal in the steps announced, and moves no bucket twice.
 - That `keep` lines decide a tie so that the fewest kept buckets move, which is compared with every rounding that the shares allow. That they change no other count, and no first table.
 - Who gets the spare buckets, and that a cluster gives up its highest buckets. The moves are compared with a model's.
-- The report, whose counts and moves, and the kept buckets that it says moved, are compared with the saved tables.
+- The report, whose counts and moves, and the kept buckets that it says moved, are compared with the saved tables. Its `rounded to none` notes are compared with the model's shares.
 - That a dry run fails as the real run does when the table's folder is missing.
 - That a run doesn't panic or loop forever.
 - That a run builds on what the file holds and saves all of the new text, and that a crash or a failing disk leaves the old table or the new one.

@@ -34,8 +34,9 @@ fn summary(input: Plan, previous: BucketTable?, compiled: Compiled) -> Text {
     count = compiled.counts[id]
     share = compiled.flow.shares[id]
     before = held.get(cluster.name) else 0
-    note = status(input, cluster, share)
-    rows.push(row(cluster.name, input.percent(share), count, before, compiled.goal[id], note))
+    goal = compiled.goal[id]
+    note = status(input, cluster, share, goal)
+    rows.push(row(cluster.name, input.percent(share), count, before, goal, note))
   }
 
   planned = Set.of(input.cluster_names())
@@ -59,8 +60,9 @@ fn row(name: Str, share: Str, count: Int, before: Int, goal: Int, note: Str) -> 
   cells
 }
 
-fn status(input: Plan, cluster: Cluster, share: Fraction) -> Str {
+fn status(input: Plan, cluster: Cluster, share: Fraction, goal: Size) -> Str {
   if cluster.status is not :active { return cluster.status.name }
+  if goal == 0 and not share.is_zero() { return "rounded to none" }
   if cluster.is_full(share, input.buckets) { "full" } else { "" }
 }
 
