@@ -1125,6 +1125,57 @@ test "a trial that's rounded to no bucket is flagged" with scenarios {
   })
 }
 
+test "a report gives a cap with every digit that it needs" with scenarios {
+  with_tool(() => {
+    text = """
+      buckets 100
+      cluster a cap 49.99999990%
+      cluster b
+      split
+        1 a
+        1 b
+      """
+    write_file("cap.plan", text)
+    report = """
+      cluster  share  buckets  before  change
+      a          49%       49       0     +49  full
+      b          51%       51       0     +51
+
+      a: 49 buckets
+        Line 5 sends it 49% (50% without caps and drains)
+          by way of 1/2 of the split on line 4
+        It is full: its cap of 49.9999999% allows 49 buckets.
+
+      b: 51 buckets
+        Line 6 sends it 51% (50% without caps and drains)
+          by way of 1/2 of the split on line 4
+          with spill from a
+
+      There's no previous table, so every bucket is new.
+
+      The table is saved.
+
+      """
+    expect run_command("cap.plan t") == CommandResult { stdout: report }
+    expect saved_owners("t").join("") == "a".repeat(49) + "b".repeat(51)
+  })
+}
+
+test "a refusal gives a cap with every digit that it needs" with scenarios {
+  with_tool(() => {
+    write_file(
+      "tight.plan",
+      "buckets 100\ncluster a cap 49.9999999%\ncluster b cap 50%\nsplit\n  1 a\n  1 b\n",
+    )
+    expect run_command("tight.plan t") == failure(1, """
+      the plan doesn't fit: its rules can only fill 99 of 100 buckets
+        a is full: its cap of 49.9999999% allows 49 buckets
+        b is full: its cap of 50% allows 50 buckets
+      """)
+    expect read_file("t") is none
+  })
+}
+
 table Concurrent | arguments: Str {
   even           | "even table"
   drain          | "drain table"
