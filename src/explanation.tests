@@ -92,3 +92,16 @@ test "a refusal says why each cluster takes no more" {
       c has room, but no rule spills to it
     """
 }
+
+type Digit = Int where 0 <= it <= 9
+
+test "a cap is quoted with every digit that it needs" (whole: Digit, places: List<Digit>) {
+  written = "{whole}.{places.map(digit => "{digit}").join("")}0"
+  needed = places[..(places.find_last_where(digit => digit > 0) else -1) + 1]
+  quoted = "{whole}.{needed.map(digit => "{digit}").join("")}".trim_suffix(".")
+
+  // The first plan fits, and the second is refused.
+  rules = each("fallback\n a\n b", "a")
+  expect explain("buckets 100\ncluster a cap {written}%\ncluster b\n{rules}")
+    .contains("is full: its cap of {quoted}% allows {plan.buckets_text(whole)}")
+}
