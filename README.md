@@ -60,7 +60,7 @@ The second report has a paragraph like us-west's for each cluster:
 
     The table is saved.
 
-A `~` marks a number that's rounded for display. A cluster whose share is above 0, but whose goal is no bucket, has the note `rounded to none`.
+A `~` marks a number that's rounded for display. A cap is always given exactly. A cluster whose share is above 0, but whose goal is no bucket, has the note `rounded to none`.
 
 ## Moving in steps
 `--step 50` allows 50 buckets to move. `--step 2.5%` is a part of the whole table, rounded down. A step has to be at least one bucket, and may exceed the table. The run exits with 4 until it reaches its *goal*, which is the counts that it would give without `--step`. So this restores us-east from the example, by 5% a minute:

@@ -48,7 +48,7 @@ fn obstacle(input: Plan, cluster: Cluster, share: Fraction) -> Text? {
   if not cluster.is_full(share, input.buckets) { return none }
   allowed = plan.buckets_text(cluster.limit(input.buckets))
   match try cluster.cap {
-    :percent(percent) => "is full: its cap of {percent.decimal(6)}% allows {allowed}"
+    :percent(percent) => "is full: its cap of {percent.full_decimal()}% allows {allowed}"
     :buckets(_) => "is full: its cap is {allowed}"
   }
 }
