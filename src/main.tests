@@ -1176,6 +1176,15 @@ test "a refusal gives a cap with every digit that it needs" with scenarios {
   })
 }
 
+test "a mistyped 'leaving' isn't steered to a drain" with scenarios {
+  with_tool(() => {
+    expect_mistake(
+      "buckets 100\ncluster a leave\ncluster b\nb\n",
+      "2: expected options such as 'cap 30%', 'cap 300 buckets', 'leaving' or 'drained'",
+    )
+  })
+}
+
 table Concurrent | arguments: Str {
   even           | "even table"
   drain          | "drain table"
