@@ -85,6 +85,12 @@ test "mistakes in a cluster" {
     == "1: expected options such as 'cap 30%', 'cap 300 buckets' or 'drained'"
 }
 
+test "the hint for a cluster's options offers every status that can be written" {
+  status = each(Status.all.filter(status => status is not :active))
+  expect mistake_in("cluster a oops").contains("'{status.name}'")
+  expect parse("buckets 1\ncluster a {status.name}\na").clusters[0].status == status
+}
+
 // The rules begin on line 4.
 const declarations = "buckets 10\ncluster a\ncluster b\n"
 
