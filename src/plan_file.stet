@@ -110,7 +110,9 @@ fn parse_cap(line: Line, words: [Str]) -> Cap? {
       count = parse_count(line, word)
       :buckets(Size.of(count) else fail line.mistake("a table can't have {word} buckets"))
     }
-    else => fail line.mistake("expected options such as 'cap 30%', 'cap 300 buckets' or 'drained'")
+    else => fail line.mistake(
+      "expected options such as 'cap 30%', 'cap 300 buckets', 'leaving' or 'drained'"
+    )
   }
 }
 

@@ -82,7 +82,7 @@ test "mistakes in a cluster" {
   expect mistake_in("cluster a cap 5%%") == "1: '5%%' isn't a percentage such as 30% or 0.5%"
   expect mistake_in("cluster a cap 1.5 buckets") == "1: '1.5' isn't a number of buckets"
   expect mistake_in("cluster a {each("cap 30", "draned", "cap 1% cap 2%", "drained drained")}")
-    == "1: expected options such as 'cap 30%', 'cap 300 buckets' or 'drained'"
+    == "1: expected options such as 'cap 30%', 'cap 300 buckets', 'leaving' or 'drained'"
 }
 
 test "the hint for a cluster's options offers every status that can be written" {
