@@ -1,7 +1,7 @@
 # Notes
 
 ## Open questions
-- What should happen when a kept bucket can't stay? Its cluster may be drained or gone from the plan, or its cap or share may be fewer buckets than it has kept, as a leaving cluster's is in the end. "A kept bucket stays with its cluster" then clashes with rules 1, 2, 3 and 6, and those win: as few kept buckets move as possible, and the report names them. The other choice is to refuse the plan, but then a forgotten `keep` line would block a drain, and leave every visitor on the drained cluster.
+None.
 
 ## Rules that must always hold
 1. Every bucket has exactly one destination, and it's a cluster of my plan.
@@ -15,7 +15,7 @@
 9. A table has at most 16777216 buckets.
 10. No step moves more buckets than the step or the forced moves, whichever is more. A move is forced only if its cluster is drained, isn't in the plan, or holds more than its cap.
 11. The goal is the counts that the same run would give without `--step`. Repeating one plan and step reaches the first run's goal in the steps announced, and no bucket moves twice.
-12. A kept bucket stays with its cluster, in a whole run and in every step, unless the cluster's new count is less than the kept buckets that it had. Then the cluster is left with nothing but kept buckets.
+12. A kept bucket stays with its cluster, in a whole run and in every step, unless the cluster's new count is less than the kept buckets that it had. Then the cluster is left with nothing but kept buckets. So drains, caps and shares win over `keep`, and the run succeeds.
 13. Where a tie in rounding shares lets either a kept bucket or another move, the other moves. That's the only way in which `keep` changes a count, and it changes no share. Adding or removing a line moves nothing by itself, and a first table is the same with or without it.
 14. Once a run has saved my table, no run that started before it replaces that table. A drain that waits behind just one run still goes through, and a killed run holds up no other.
 

@@ -93,7 +93,7 @@ The first of its eight reports has the counts and moves of that step. Its shares
 
 Only the table is remembered, so the plan may change on the way. A first table is written whole.
 
-Some moves are *forced*: every bucket of a cluster that's drained or not in the plan, and whatever a cluster holds above its cap. They count toward the step, and all happen even if they exceed it, which the report then says. To empty a cluster step by step, mark it `leaving` in place of `drained`. It can't be both.
+Some moves are *forced*: every bucket of a cluster that's drained or not in the plan, and whatever a cluster holds above its cap. They count toward the step, and all happen even if they exceed it, which the report then says. So a cluster that's missing from the plan loses all its buckets in one step. To empty a cluster step by step, mark it `leaving` in place of `drained`. It can't be both.
 
 The rest of the step is taken from the clusters above their goals, in proportion to what each has still to lose. All the moving buckets go to those below their goals, in proportion to what each lacks. Both times the spares go to the largest remainders, and a tie to the cluster that's declared first.
 
@@ -128,12 +128,14 @@ A plan has its `buckets`, `cluster` and `keep` lines, and then one rule. A rule'
 | Line | Meaning |
 |-|-|
 | `buckets N` | The size of the table, from 1 to 16777216. |
-| `cluster NAME` | A destination. It may be followed by `cap 30%` or `cap 300 buckets`, and by `drained` or `leaving`, either of which gives it no share. A cap covers all the rules that lead to the cluster, and may be larger than the table. A percentage is of the whole table, rounded down to whole buckets. |
+| `cluster NAME` | A destination. It may be followed by `cap 30%` or `cap 300 buckets`, and by `drained` or `leaving`, either of which gives it no share. A cap covers all the rules that lead to the cluster. A percentage is of the whole table, rounded down to whole buckets. Only a cap in buckets may be larger than the table, so `cap 101%` is a mistake. |
 | `keep N` or `keep N-M` | Keeps a bucket, or a range with both ends included, where it is. The buckets have to be in the table, and a range can't run backwards. Lines may repeat or overlap. A cluster may still be called `keep`. |
 | `NAME` | Sends traffic to that cluster. |
 | `split [LABEL]` | Divides traffic among its branches. Each begins with a percentage, and they add up to 100%, or else each begins with a plain weight. A branch of 0 is switched off. |
 | `fallback [LABEL]` | Sends traffic to the first of its branches that can take it. |
-| `sliver 1% …` | A split's branch that never gets more than its own part of what the split carries, apart from rounding up to a whole bucket. Use it for a trial, since an ordinary branch grows when its neighbors fail. |
+| `sliver 1% …` | A split's branch that never gets more than its own part of what the split carries, apart from rounding up to a whole bucket. Use it for a trial, since an ordinary branch grows when its neighbors fail. A sliver is a part of its own split, so it still grows when that split takes spill. Put a cap on a trial that must never grow. |
+
+A plan that's cut short may still be a plan. A split with plain weights is valid without its last branches, and the others then get their traffic. So check a copied or generated plan with `--dry-run`.
 
 A label names a rule in the report, and sends no traffic. So it may only be a cluster's name if some line below that rule, at any depth, sends to that cluster. A line counts even if it's switched off or its cluster is drained.
 
@@ -184,7 +186,7 @@ It's also proved that the arithmetic of fractions is exact, as is rounding one u
 - The exact shares, and which plans fit. They're compared with a model that sends traffic drop by drop, on random plans that use the whole language, and whose clusters join, leave and change places between runs.
 - That a plan's caps, drains, leaving clusters, `keep` lines, labels and rules are parsed as they were written, and so is `--step`.
 - That a good label or size isn't refused, and what the message about a mistake says.
-- That a sliver doesn't grow, and that rounding keeps a whole region or sliver less than a bucket from its share.
+- That a sliver doesn't grow within its split, and that rounding keeps a whole region or sliver less than a bucket from its share.
 - That a step moves as many buckets as it may, and divides them in proportion. Its counts are compared with a model's, on random plans that change between steps.
 - That repeating one plan and step reaches the first run's goal in the steps announced, and moves no bucket twice.
 - That `keep` lines decide a tie so that the fewest kept buckets move, which is compared with every rounding that the shares allow. That they change no other count, and no first table.

@@ -72,3 +72,13 @@ These are besides the last review's seven. The worst is first.
 1. **Should a plan that's cut short be noticed?** A split with plain weights is still a plan without its last lines. Cut `1 east`, `1 west`, `1 north` after the first branch, as a failed copy might. Every bucket goes to `east`, and the exit code is 0. The report says "No rule sends to it" of the others, but the table is saved by then. A top split in percentages is refused if it loses a branch.
 2. **Should a sliver be a part of all the traffic?** Put `99% east` and `sliver 1% trial` in one half of a split, and drain the other half. The trial doubles, from 0.5% to 1% of all visitors. That's README.md's rule, but it recommends slivers because "an ordinary branch grows when its neighbors fail".
 3. **Should `cap 101%` be allowed?** README.md says that a cap "may be larger than the table". That's so of `cap 101 buckets` in a table of 100, but `cap 101%` is a mistake in the plan. The tests ask for that, so README.md may be what should change.
+
+## 2027-01-09, the owner's answers
+The bug above is fixed. A kept bucket now wins a tie for a spare, and a trial that gets no bucket is flagged. The other questions in both reviews are settled, and the program stays as it is:
+- A step divides its moves without looking at `keep`.
+- Drains, caps and shares win over `keep`, and the run succeeds.
+- A cluster that's missing from the plan loses all its buckets in one step.
+- The time that a large shared plan takes stays, as does refusing a plan over a part of a bucket.
+- A plan that's cut short may still be a plan.
+- A sliver is a part of its own split, so it grows when that split takes spill.
+- `cap 101%` is a mistake.
