@@ -1285,13 +1285,16 @@ fn overtaken(file: Str) -> CommandResult {
   failure(5, "{file}: a run that started later has saved this table, so nothing was written")
 }
 
-// Any of a run's calls may be held up, but not its start, so that runs start in the order given.
-fn start_promptly(arguments: Str) -> scenarios.HostProcess {
-  sim.set_max_delay(0s)
+fn announced_main() -> u8 {
+  Log.line("started")
+  main()
+}
+
+// The simulator may hold a process up before it's launched, so this waits until it has started.
+fn start_and_see(arguments: Str) -> scenarios.HostProcess {
   process = start_command(arguments)
+  while process.stderr().is_empty() { _ = tasks.sleep(1ms) }
   _ = tasks.sleep(1ms)
-  sim.set_max_delay(4s)
-  _ = tasks.sleep(5ms)
   process
 }
 
@@ -1299,13 +1302,14 @@ type Owner = a | b | c
 type Owners = List<Owner> where 2 <= it.size <= 4
 
 test "however runs overlap, the last to start has the last word" (owners: Owners) with scenarios {
-  with_tool(() => {
+  scenarios.run(announced_main, autostart: false, () => {
     for owner in Owner.all {
       write_file(owner.name, "buckets 4\ncluster {owner.name}\n{owner.name}\n")
     }
 
     codes = simulate(only: [], () => {
-      runs = owners.map(owner => start_promptly("{owner.name} live"))
+      sim.set_max_delay(4s)
+      runs = owners.map(owner => start_and_see("{owner.name} live"))
       runs.map(process => process.wait_for_exit(10m))
     })
 
