@@ -170,7 +170,7 @@ The proofs start from the plan and the step as they were parsed, and from the by
 
 **Proved,** of the command:
 - It writes no bytes to a file but those of such a table, apart from the attribute that records the run's start, and replaces nothing unless it has built one. So a refusal, or a mistake in the plan or the previous table, leaves the table alone.
-- A dry run writes no file. Any other run of a plan that exits with 0 or 4 has saved its table.
+- A dry run writes no file. Any other run of a plan that exits with 0 or 4 has saved its table, or has left the file in place as right already. Telling that it's right already is only tested.
 - A run that finds a later run's start recorded on the table writes nothing. Recording the starts and comparing them is only tested.
 - Saving a first table, or one without `--step`, never exits with 4. That a step exits with 4 until it reaches its goal, and then with 0, is only tested.
 

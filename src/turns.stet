@@ -103,7 +103,9 @@ fn use_turn<E>(
   claim before Disk.write_at(_, _, _) { last is_overtaken returned false }
   claim before publish(_) { last is_overtaken returned false and stamp returned _ }
 
+  // A table counts as saved if its draft was written and published, or the file holds it already.
   claim if succeeds and result { publish returned _ or stamp_in_place returned _ }
+  claim before publish(_) { io.File.write_at returned _ }
 
   if is_overtaken(file, started) { fail Overtaken {} }
   contents = read_if_present(file)
@@ -162,6 +164,8 @@ fn stamp_in_place(file: Path, started: Instant) {
 }
 
 fn publish(draft: io.File) {
+  claim if succeeds { Disk.publish returned :done }
+
   match Disk.publish(draft.handle, false, false) {
     :done => {}
     :failed(reason) => fail draft.error(reason)
