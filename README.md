@@ -60,7 +60,7 @@ The second report has a paragraph like us-west's for each cluster:
 
     The table is saved.
 
-A `~` marks a number that's rounded for display. A cap is always given exactly. A cluster whose share is above 0, but whose goal is no bucket, has the note `rounded to none`.
+A `~` marks a number that's rounded for display. A cap is always given exactly. A cluster whose share is above 0, but whose goal is no bucket, has the note `rounded to none`, which doesn't change the exit code.
 
 ## Moving in steps
 `--step 50` allows 50 buckets to move. `--step 2.5%` is a part of the whole table, rounded down. A step has to be at least one bucket, and may exceed the table. The run exits with 4 until it reaches its *goal*, which is the counts that it would give without `--step`. So this restores us-east from the example, by 5% a minute:
@@ -105,7 +105,7 @@ A shrinking cluster gives up its highest buckets, so the same visitors may move 
     keep 599
     keep 390-399
 
-A kept bucket stays with the cluster that has it in the previous table, in a whole run and in every step. The cluster gives up its highest buckets that aren't kept. `keep` changes no share, and changes a count only by deciding a tie for a spare bucket. A first table is the same without it, and adding or removing a line moves nothing by itself.
+A kept bucket stays with the cluster that has it in the previous table, in a whole run and in every step. The cluster gives up its highest buckets that aren't kept. `keep` changes no share, and changes a count only by deciding a tie for a spare bucket. So it doesn't decide which cluster a step takes from. A first table is the same without it, and adding or removing a line moves nothing by itself.
 
 `keep` never overrides a drain, a cap or a share. If a cluster is left with fewer buckets than it had kept ones, or with none because it's drained, has finished leaving or isn't in the plan, its highest kept buckets move too. The run succeeds, and its report names them, as does a dry run's:
 
@@ -139,7 +139,7 @@ A plan that's cut short may still be a plan. A split with plain weights is valid
 
 A label names a rule in the report, and sends no traffic. So it may only be a cluster's name if some line below that rule, at any depth, sends to that cluster. A line counts even if it's switched off or its cluster is drained.
 
-When a branch is full or drained, the split's other branches share its traffic by their weights. When none but slivers can take more, the split is full, and the rule above it sends the rest elsewhere. If the top rule is full before all the traffic is placed, the plan is refused. Traffic flows down all of a split's branches at once, so branches that share a cluster fill it in proportion to what they send.
+When a branch is full or drained, the split's other branches share its traffic by their weights. When none but slivers can take more, the split is full, and the rule above it sends the rest elsewhere. If the top rule is full before all the traffic is placed, the plan is refused, even if a sliver's cluster still has room. Traffic flows down all of a split's branches at once, so branches that share a cluster fill it in proportion to what they send.
 
 Each exact share is rounded down, and the spare buckets go to the largest remainders. A tie goes to a cluster that would lose a kept bucket without the spare, then to one that already has the extra bucket, and then to the one that's declared first. A cluster is passed over if its spare would leave a split, a fallback or a branch a whole bucket away from its own exact share. So an even split between two regions stays even, however many clusters they have.
 

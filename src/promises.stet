@@ -99,7 +99,7 @@ pub spec fn forced_moves(input: Plan, before: [[u8]]) -> Int {
     - input.clusters.sum(cluster => cluster.unforced(before.count_of(cluster.name), input.buckets))
 }
 
-// Rule 12: a kept bucket stays with its cluster, unless all that the cluster is left with are other
+// Rule 11: a kept bucket stays with its cluster, unless all that the cluster is left with are other
 // kept buckets that it already had.
 pub spec fn honors_keeps(input: Plan, before: [[u8]], after: [[u8]]) -> Bool {
   before.size == after.size and every bucket, was in before {
