@@ -1,8 +1,6 @@
-type Owner = Int where 0 <= it <= 2
+import ./table_helpers { owner_names }
 
-fn names_by_bucket(buckets: BucketTable) -> List<Text> {
-  buckets.owners.map(owner => buckets.names[owner])
-}
+type Owner = Int where 0 <= it <= 2
 
 test "a table has a line for each bucket" {
   expect BucketTable { names: ["a", "b"], owners: [1, 0, 1] }.encode() == "0 b\n1 a\n2 b\n"
@@ -10,7 +8,7 @@ test "a table has a line for each bucket" {
 
 test "a table reads back as it was written" (owners: List<Owner>) {
   written = BucketTable { names: ["a", "10.0.0.1:80", "7"], owners: owners.map(id => Size(id)) }
-  expect names_by_bucket(parse(written.encode())) == names_by_bucket(written)
+  expect owner_names(parse(written.encode())) == owner_names(written)
 }
 
 test "a bucket can't be missing, or have two owners or none" {

@@ -3,16 +3,12 @@ import tasks
 import ./fraction { Fraction }
 import ./model
 import ./plan_file
+import ./table_helpers { moved_buckets, owner_names, table_text }
 
 // Tables are written here with a letter for each bucket.
 fn next_table(text: Str, previous: Str?, step: BucketCount? = none) -> Text {
-  was = previous.map(letters => {
-    lines = List.filled_by(letters.size, bucket => "{bucket} {letters[bucket..bucket + 1]}\n")
-    bucket_table.parse(lines.join(""))
-  })
-
-  next = compile(plan_file.parse(text), was, step).next
-  next.owners.map(owner => next.names[owner]).join("")
+  was = previous.map(letters => bucket_table.parse(table_text(letters.chars.map(c => "{c}"))))
+  owner_names(compile(plan_file.parse(text), was, step).next).join("")
 }
 
 fn thirds(b: Str = "") -> Text {
@@ -145,8 +141,6 @@ test "a leaving cluster gives up a kept bucket in its last step" {
   expect next_table(text, "aaacabc", step: 1) == "aaacacc"
 }
 
-fn owner_names(rows: BucketTable) -> List<Text> { rows.owners.map(owner => rows.names[owner]) }
-
 // A table whose owners are a few of the sketch's sites, declared or not.
 fn random_table(edit rng: random.Rng, sketch: model.Sketch) -> BucketTable {
   names = rng.sample(List.filled_by(sketch.sites.size, at => model.name_of(at)), 1 + rng.below(7))
@@ -167,7 +161,7 @@ fn expect_steps_to_goal(sketch: model.Sketch, start: BucketTable, step: BucketCo
     expect sketch.counts(after) == model.after_step(remaining, goal, step)
     expect after == sketch.reassign(before, sketch.counts(after))
 
-    moved = List.filled_by(after.size, at => Int(at)).filter(at => before[at] != after[at])
+    moved = moved_buckets(before, after)
     expect moved.size <= max(step, compiled.forced)
     expect not moved.any(bucket => ever_moved.has(bucket))
     if announced is some(left) { expect compiled.still_to_move() == max(left - step, 0) }

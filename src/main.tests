@@ -3,6 +3,7 @@ import random
 import sim
 import tasks
 import ./model
+import ./table_helpers { all_to, in_runs, moved_buckets, table_text }
 import server/scenarios {
   CommandResult, check_all_or_nothing, check_concurrent, read_file, run_command, start_command,
   write_file,
@@ -367,11 +368,7 @@ test "a step doesn't make a plan fit, even if a leaving cluster could hold the r
   })
 }
 
-// Gives each of these owners a run of buckets.
-fn write_table(path: Str, runs: [(Str, Int)]) {
-  owners = runs.flat_map(((owner, count)) => List<Text>.filled(count, owner))
-  write_file(path, List.filled_by(owners.size, bucket => "{bucket} {owners[bucket]}\n").join(""))
-}
+fn write_table(path: Str, runs: [(Str, Int)]) { write_file(path, table_text(in_runs(runs))) }
 
 test "a cluster is restored in three steps" with scenarios {
   with_tool(() => {
@@ -1238,7 +1235,7 @@ test "however two runs overlap, the table follows the plan as it was last run" w
 test "wherever a run is held up, it doesn't replace a later run's table" with scenarios {
   with_tool(() => {
     // The later run may make the first table, change one, or find that it has nothing to change.
-    before = each(none, some(old_table), some(all_to("a")))
+    before = each(none, some(old_table), some(all_to("a", 4)))
     if before is some(text) { write_file("live", text) }
     operation = each(1..=50)
     (earlier, second) = sim.pause_at_file_operation(
@@ -1253,7 +1250,7 @@ test "wherever a run is held up, it doesn't replace a later run's table" with sc
 
     later = second else return
     expect operation < 50  // So no operation was left out.
-    expect later.exit_code == 0 and read_file("live") == all_to("a")
+    expect later.exit_code == 0 and read_file("live") == all_to("a", 4)
     expect earlier.exit_code == 0 or earlier == overtaken("live")
   })
 }
@@ -1275,11 +1272,9 @@ test "wherever a run is killed, a drain that's waiting goes through" with scenar
 
     exit_code = second else return
     expect operation < 50  // So no operation was left out.
-    expect exit_code == 0 and read_file("table") == all_to("a")
+    expect exit_code == 0 and read_file("table") == all_to("a", 4)
   })
 }
-
-fn all_to(owner: Str) -> Text { List.filled_by(4, bucket => "{bucket} {owner}\n").join("") }
 
 fn overtaken(file: Str) -> CommandResult {
   failure(5, "{file}: a run that started later has saved this table, so nothing was written")
@@ -1315,7 +1310,7 @@ test "however runs overlap, the last to start has the last word" (owners: Owners
 
     last = owners.size - 1
     expect codes.all(code => code == 0 or code == 5)
-    expect codes[last] == 0 and read_file("live") == all_to(owners[last].name)
+    expect codes[last] == 0 and read_file("live") == all_to(owners[last].name, 4)
   })
 }
 
@@ -1403,7 +1398,7 @@ fn expect_keeps_follow(printed: Str, sketch: model.Sketch, before: [Text], after
   if before.is_empty() { return }
   expect after == sketch.reassign(before, sketch.counts(after))
 
-  moved = List.filled_by(after.size, at => Int(at)).filter(at => before[at] != after[at])
+  moved = moved_buckets(before, after)
   named = printed.lines()
     .filter(line => line.starts_with("Kept, but moved: "))
     .flat_map(line => { buckets_in((line.cut('(').1 else "").cut(')').0) })

@@ -1,6 +1,7 @@
 import ./bucket_table
 import ./compiler
 import ./plan_file
+import ./table_helpers { all_to }
 
 fn report_on(text: Str, previous: Str?, step: BucketCount? = none) -> Text {
   input = plan_file.parse(text)
@@ -62,7 +63,7 @@ test "the share that's shown is the exact one, and being rounded up to a cap isn
 
 test "the notes and the rounding of an unfinished step describe the goal" {
   text = "buckets 7\ncluster a cap 2 buckets\ncluster b\ncluster c\nsplit\n 9 a\n 2 b\n 1 c"
-  printed = report_on(text, all_with("b", 7), step: 1)
+  printed = report_on(text, all_to("b", 7), step: 1)
   expect printed.starts_with("""
     cluster     share  buckets  before  change  goal
     a        ~28.571%        1       0      +1     2  full
@@ -76,12 +77,8 @@ test "the notes and the rounding of an unfinished step describe the goal" {
   expect printed.contains("which is rounded up.\n\nChanging owner")
 }
 
-fn all_with(owner: Str, buckets: Size) -> Text {
-  List.filled_by(buckets, bucket => "{bucket} {owner}\n").join("")
-}
-
 test "a step that reaches the goal is only mentioned if the forced moves exceed it" {
-  previous = all_with("b", 6)
+  previous = all_to("b", 6)
   expect report_on(sample, none, step: 1) == report_on(sample, none)
   expect report_on(sample, previous, step: 6) == report_on(sample, previous)
   expect report_on(sample, previous, step: 5)
@@ -95,7 +92,7 @@ test "a last step that's short counts as a step" {
     (1000, "1000 buckets (50%), in 1 more step"),
     (1999, "1 bucket (0.05%), in 1 more step"),
   )
-  expect report_on("buckets 2000\ncluster a\ncluster b\na", all_with("b", 2000), step)
+  expect report_on("buckets 2000\ncluster a\ncluster b\na", all_to("b", 2000), step)
     .ends_with(")\nStill to move: {left}.\n")
 }
 

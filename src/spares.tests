@@ -4,6 +4,7 @@ import ./compiler
 import ./flow
 import ./model
 import ./plan_file
+import ./table_helpers { moved_buckets }
 
 fn counts_for(buckets: Int, rules: Str, names: Str = "a b c d") -> List<Size> {
   clusters = names.words().map(name => "cluster {name}\n").join("")
@@ -87,7 +88,7 @@ test "of the nearest counts, those that move the fewest kept buckets are chosen"
 // the spares go to the clusters that are declared first.
 fn cost(sketch: model.Sketch, before: [Text], counts: [Int]) -> (Int, Int, List<Int>) {
   after = sketch.reassign(before, counts.map(count => Size(count)))
-  moved = List.filled_by(after.size, at => Int(at)).filter(at => before[at] != after[at])
+  moved = moved_buckets(before, after)
   (moved.count(bucket => sketch.is_kept(bucket)), moved.size, counts.map(count => -count))
 }
 
