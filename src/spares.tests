@@ -4,7 +4,7 @@ import ./compiler
 import ./flow
 import ./model
 import ./plan_file
-import ./table_helpers { moved_buckets }
+import ./table_helpers { moved_buckets, owner_names }
 
 fn counts_for(buckets: Int, rules: Str, names: Str = "a b c d") -> List<Size> {
   clusters = names.words().map(name => "cluster {name}\n").join("")
@@ -51,16 +51,24 @@ fn every_rounding(input: Plan, carried: [Fraction], id: Size) -> List<List<Int>>
   ways.filter(way => low <= way.sum() <= high)
 }
 
+// Expects the counts to be the nearest that leave every rule and cluster within a bucket of its
+// share. Returns all the counts that are as near.
+fn expect_nearest(input: Plan, compiled: compiler.Compiled) -> List<List<Int>> {
+  shares = compiled.flow.shares
+  ways = every_rounding(input, compiled.flow.carried, 0).filter(way => is_each_near(shares, way))
+  counts = compiled.counts.map(count => Int(count))
+  least = shortfall(shares, counts)
+  expect ways.has(counts)
+  expect not ways.any(way => shortfall(shares, way).is_below(least))
+  ways.filter(way => shortfall(shares, way) == least)
+}
+
 test "the counts are the nearest that keep every rule and cluster within a bucket" (seed: u64) {
   var rng = random.new(seed)
   for buckets in [2, 7, 30] {
     input = plan_file.parse(model.random_sketch(edit rng, buckets).source())
     compiled = compiler.compile(input, none) catch flow.DoesNotFit(_) { continue }
-    shares = compiled.flow.shares
-    ways = every_rounding(input, compiled.flow.carried, 0).filter(way => is_each_near(shares, way))
-    counts = compiled.counts.map(count => Int(count))
-    expect ways.has(counts)
-    expect not ways.any(way => shortfall(shares, way).is_below(shortfall(shares, counts)))
+    _ = expect_nearest(input, compiled)
   }
 }
 
@@ -72,15 +80,11 @@ test "of the nearest counts, those that move the fewest kept buckets are chosen"
     sketch.add_many_keeps(edit rng)
     input = plan_file.parse(sketch.source())
     owners = sketch.random_crowd(sketch.shares() else continue, edit rng)
-    compiled = compiler.compile(input, BucketTable { names: model.names, owners })
-    shares = compiled.flow.shares
-    ways = every_rounding(input, compiled.flow.carried, 0).filter(way => is_each_near(shares, way))
-    counts = compiled.counts.map(count => Int(count))
-    expect not ways.any(way => shortfall(shares, way).is_below(shortfall(shares, counts)))
-
-    nearest = ways.filter(way => shortfall(shares, way) == shortfall(shares, counts))
-    before = owners.map(owner => model.names[owner])
-    expect nearest.min_by(way => cost(sketch, before, way)) == counts
+    previous = BucketTable { names: model.names, owners }
+    compiled = compiler.compile(input, previous)
+    before = owner_names(previous)
+    cheapest = expect_nearest(input, compiled).min_by(way => cost(sketch, before, way))
+    expect cheapest == compiled.counts.map(count => Int(count))
   }
 }
 
