@@ -2,12 +2,14 @@
 import server/scenarios { CommandResult, read_file, run_command, write_file }
 import ./table_helpers { in_runs, table_text }
 
+// A plan that splits four buckets evenly. The arguments are the two clusters' options.
 pub fn halves(a: Str = "", b: Str = "") -> Text {
   "buckets 4\ncluster a {a}\ncluster b {b}\nsplit\n  50% a\n  50% b\n"
 }
 
 pub const old_table = "0 b\n1 a\n2 b\n3 b\n"
 
+// Plays `scene` on a machine that has the tool, four plans and `old_table`.
 pub fn with_tool(scene: fn()) {
   even = halves()
   drain = halves(b: "drained")

@@ -25,13 +25,29 @@ fn overtaken(file: Str) -> CommandResult {
   failure(5, "{file}: a run that started later has saved this table, so nothing was written")
 }
 
-// Pauses a run before one of its file operations. Meanwhile the plan is changed, and run again.
-// Returns the table that's left, or none if the first run ended before that operation.
-fn table_after_overlap(operation: Int, new_plan: Str) -> Text? {
+const last_try = 50  // A run has fewer file operations than this.
+
+// Repeats the test for each file operation of the run that `first` makes. The run is paused
+// before that operation, and `meanwhile` is called with it. Returns both results, or none on the
+// tries that are left when the run has no more operations.
+fn pause_at_each_operation<A, B>(
+  first: concurrent fn() -> A,
+  meanwhile: concurrent fn(Int) -> B,
+) -> (A, B)? {
+  operation = each(1..=last_try)
+  longest_pause = 5s  // After 30s, a file operation gives up.
+  (earlier, later) = sim.pause_at_file_operation(operation, longest_pause, first, meanwhile)
+
+  // The tries begin inside the run and end after it, so no operation is left out.
+  if operation == 1 { expect later is not none }
+  if operation == last_try { expect later is none }
+  (earlier, try later)
+}
+
+// While a run is paused, its plan is changed and run again. Returns the table that's left.
+fn table_after_overlap(new_plan: Str) -> Text? {
   write_file("plan", halves())
-  (first, second) = sim.pause_at_file_operation(
-    operation,
-    5s,  // After 30s, a file operation gives up.
+  (earlier, later) = try pause_at_each_operation(
     () => run_command("plan table"),
     _ => {
       write_file("plan", new_plan)
@@ -39,25 +55,21 @@ fn table_after_overlap(operation: Int, new_plan: Str) -> Text? {
     },
   )
 
-  later = try second
-  expect (first.exit_code == 0 or first == overtaken("table")) and later.exit_code == 0
-  read_file("table")
+  expect (earlier.exit_code == 0 or earlier == overtaken("table")) and later.exit_code == 0
+  read_file("table") else panic("there's a table")
 }
 
 test "a run that was started earlier doesn't undo a drain" with scenarios {
   with_tool(() => {
-    expect table_after_overlap(5, halves(b: "drained")) == "0 a\n1 a\n2 a\n3 a\n"
+    left = table_after_overlap(halves(b: "drained")) else return
+    expect left == all_to("a", 4)
   })
 }
 
 test "however two runs overlap, the table follows the plan as it was last run" with scenarios {
   with_tool(() => {
-    operation = each(1..=50)
-    left = table_after_overlap(operation, halves(a: each("drained", "cap 1 bucket")))
-    if operation == 50 { expect left is none }  // So no operation was left out.
-    if left is not none {
-      expect run_command("plan table --dry-run").stdout.contains("No bucket changes owner.")
-    }
+    if table_after_overlap(halves(a: each("drained", "cap 1 bucket"))) is none { return }
+    expect run_command("plan table --dry-run").stdout.contains("No bucket changes owner.")
   })
 }
 
@@ -66,19 +78,14 @@ test "wherever a run is held up, it doesn't replace a later run's table" with sc
     // The later run may make the first table, change one, or find that it has nothing to change.
     before = each(none, some(old_table), some(all_to("a", 4)))
     if before is some(text) { write_file("live", text) }
-    operation = each(1..=50)
-    (earlier, second) = sim.pause_at_file_operation(
-      operation,
-      5s,
+    (earlier, later) = pause_at_each_operation(
       () => run_command("even live"),
       _ => {
         _ = tasks.sleep(1s)
         run_command("drain live")
       },
-    )
+    ) else return
 
-    later = second else return
-    expect operation < 50  // So no operation was left out.
     expect later.exit_code == 0 and read_file("live") == all_to("a", 4)
     expect earlier.exit_code == 0 or earlier == overtaken("live")
   })
@@ -86,10 +93,7 @@ test "wherever a run is held up, it doesn't replace a later run's table" with sc
 
 test "wherever a run is killed, a drain that's waiting goes through" with scenarios {
   with_tool(() => {
-    operation = each(1..=50)
-    (_, second) = sim.pause_at_file_operation(
-      operation,
-      5s,
+    (_, exit_code) = pause_at_each_operation(
       () => start_command("even table").wait_for_exit(1m),
       earlier => {
         drain = start_command("drain table")
@@ -97,10 +101,8 @@ test "wherever a run is killed, a drain that's waiting goes through" with scenar
         sim.kill(earlier)
         drain.wait_for_exit(1s)
       },
-    )
+    ) else return
 
-    exit_code = second else return
-    expect operation < 50  // So no operation was left out.
     expect exit_code == 0 and read_file("table") == all_to("a", 4)
   })
 }
