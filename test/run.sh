@@ -34,7 +34,10 @@ printf '0 b\n1 b\n2 b\n' | diff - live/table
 [ "$(ls -A live)" = table ]
 
 write_plan '' drained
+expect_exit 0 plan named
+mv out named.out
 cat plan | expect_exit 0 /dev/stdin piped
+diff named.out out
 expect_exit 0 /dev/stdin redirected < plan
 printf '0 a\n1 a\n2 a\n' | diff - piped
 diff piped redirected

@@ -82,3 +82,46 @@ test "a report that nobody reads says that the table was saved" with scenarios {
 test "whatever fails, the table is the old one or the new one" with scenarios {
   with_tool(() => check_all_or_nothing(each("even table", "even new", "leave table --step 1")))
 }
+
+test "a name in another case is another cluster, in a table that's edited by hand" with scenarios {
+  with_tool(() => {
+    write_file("t", "# edited by hand\r\n0 b # was a\r\n\r\n1\ta\r\n  2 b\r\n3 A")
+    report = """
+      cluster  share  buckets  before  change
+      a          50%        2       1      +1
+      b          50%        2       2       0
+      A           0%        0       1      -1  not in the plan
+
+      a: 2 buckets
+        Line 5 sends it 50%
+          by way of 50% of the split on line 4
+
+      b: 2 buckets
+        Line 6 sends it 50%
+          by way of 50% of the split on line 4
+
+      Changing owner: 1 bucket (25%)
+        A -> a: 1 bucket (3)
+
+      The table is saved.
+
+      """
+    expect run_command("even t") == CommandResult { stdout: report }
+    expect read_file("t") == "0 b\n1 a\n2 b\n3 a\n"
+  })
+}
+
+test "a table that lacks a bucket or repeats one is named as the mistake" with scenarios {
+  with_tool(() => {
+    (text, message) = each(
+      (
+        "0 a\n1 a\n2 b\n",
+        "t: it has 3 buckets, but the plan has 4. To change the size, start a new table",
+      ),
+      ("0 a\n1 a\n1 b\n3 b\n", "t:3: expected bucket 2, not '1'"),
+    )
+    write_file("t", text)
+    expect run_command("even t") == failure(2, message)
+    expect read_file("t") == text
+  })
+}
