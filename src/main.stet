@@ -1,6 +1,6 @@
 // splits PLAN TABLE [--step SIZE] [--dry-run]
 //
-// Only this module and src/turns.stet touch files or print.
+// Only this module, src/turns.stet and src/stamps.stet touch files or print.
 import cli
 import file_details
 import io
@@ -15,6 +15,7 @@ import ./plan_file
 import ./promises
 import ./report
 import ./source
+import ./stamps
 import ./step_size { StepSize }
 import ./turns
 
@@ -143,10 +144,10 @@ fn run(options: Options) -> Outcome {
     last build returned output and result.is_finished == output.outcome.is_finished
   }
 
-  launched = turns.now()
+  launched = stamps.now()
   plan_path = options.plan_file.path()
   plan_text = io.read(plan_path)
-  received = turns.now()
+  received = stamps.now()
   var input = parse_plan(plan_path, plan_text)
   file = options.table_file.path()
   if options.is_dry_run {

@@ -6,18 +6,8 @@
 import clock { Timer }
 import file_details
 import io
-import system { Disk, FileTime }
-import unix { FileControl, FileInfo, Process }
-
-// A moment by two clocks, in nanoseconds. `since_boot` doesn't jump when the date is set, so it's
-// the stamp. On a disk that has no attributes, `wall` is the stamp, as the modification time.
-pub type Instant { since_boot: Int, wall: Int }
-
-pub fn now() -> Instant {
-  Instant { since_boot: Process.read_clock(:since_boot), wall: Process.read_clock(:wall) }
-}
-
-const attribute = "user.splits.started"
+import system { Disk }
+import ./stamps { Instant, Stamp }
 
 // A run that started later has saved the table.
 pub data Overtaken {}
@@ -32,9 +22,9 @@ pub fn update<E>(file: Path, started: Instant, make: fn([u8]?) -> List<u8> fails
     files.read,
     locate,
     wait_for_turn,
-    stamp,
-    stamp_in_place,
-    file_details.set_metadata,
+    stamps.begin,
+    Stamp.finish,
+    Stamp.put_in_place,
     io.File.write_at,
     io.File.sync,
     publish,
@@ -99,68 +89,36 @@ fn use_turn<E>(
   make: fn([u8]?) -> List<u8> fails E | io.Error,
 ) -> Bool {
   // A run that finds a later stamp writes nothing, and leaves that stamp alone.
-  claim before stamp(_, _) { last is_overtaken returned false }
-  claim before Disk.write_at(_, _, _) { last is_overtaken returned false }
-  claim before publish(_) { last is_overtaken returned false and stamp returned _ }
+  claim before stamps.begin(_, _) { last stamps.is_overtaken returned false }
+  claim before Disk.write_at(_, _, _) { last stamps.is_overtaken returned false }
+  claim before publish(_) {
+    last stamps.is_overtaken returned false and stamps.begin returned _
+  }
 
   // A table counts as saved if its draft was written and published, or the file holds it already.
-  claim if succeeds and result { publish returned _ or stamp_in_place returned _ }
+  claim if succeeds and result { publish returned _ or Stamp.put_in_place returned _ }
   claim before publish(_) { io.File.write_at returned _ }
 
-  if is_overtaken(file, started) { fail Overtaken {} }
+  if stamps.is_overtaken(file, started) { fail Overtaken {} }
   contents = read_if_present(file)
   text = make(contents)
 
   // A table that's right already stays in place, if it can take the stamp there.
-  has_attributes = stamp(draft, started)
-  is_in_place = has_attributes and contents == text
+  stamp = stamps.begin(draft, started)
+  is_in_place = stamp.can_go_in_place() and contents == text
   if not is_in_place {
     draft.write_at(0, text)
-    if not has_attributes {
-      file_details.set_metadata(draft, modified: FileTime.from_nanos(started.wall))
-    }
-
+    stamp.finish(draft)
     draft.sync()
   }
 
   if read_if_present(file) != contents or not place.is_same(locate(file)) { return false }
-  if is_in_place { stamp_in_place(file, started) } else { publish(draft) }
+  if is_in_place { stamp.put_in_place(file) } else { publish(draft) }
   true
 }
 
 fn read_if_present(file: Path) -> List<u8>? {
   io.read(file) catch io.Error { reason: :missing, .. } { return none }
-}
-
-// A stamp from the future is no run's start. It's from before a restart, or from another machine.
-fn is_overtaken(file: Path, started: Instant) -> Bool {
-  saved = io.open(file) catch io.Error { reason: :missing, .. } { return false }
-  match FileInfo.get_attribute(saved.handle, attribute) {
-    :ok(digits) => digits.to_int() is some(other) and started.since_boot < other <= now().since_boot
-    :failed(:missing) => false
-    :failed(:unsupported) =>
-      saved.stat().modified.to_nanos() is some(other) and started.wall < other <= now().wall
-    :failed(reason) => fail saved.error(reason)
-  }
-}
-
-// Returns false if the disk has no attributes, or if a umask has made the file read-only.
-fn stamp(saved: io.File, started: Instant) -> Bool {
-  match FileControl.set_attribute(saved.handle, attribute, "{started.since_boot}") {
-    :done => true
-    :failed(:unsupported | :denied) => false
-    :failed(reason) => fail saved.error(reason)
-  }
-}
-
-fn stamp_in_place(file: Path, started: Instant) {
-  saved = match Disk.open(:path(file), :manage, :default) {
-    :ok(handle) => io.File.of(handle, file.display())
-    :failed(reason) => fail io.error(file, reason)
-  }
-
-  if not stamp(saved, started) { fail saved.error(:denied) }
-  saved.sync()
 }
 
 fn publish(draft: io.File) {

@@ -1,12 +1,13 @@
 import system { FakeDisk, Fs }
-import unix { FakeProcess }
+import unix { FakeProcess, FileControl, FileInfo, Process }
+import ./stamps
 
 with Fs, Disk, FileInfo, FileControl = FakeDisk.new(), Process = FakeProcess.new()
 
 // Starts a run a moment after the last.
 fn start() -> Instant {
   _ = Timer.sleep(1s)
-  now()
+  stamps.now()
 }
 
 fn save(started: Instant, text: Str) { update("table", started, _ => copy text.bytes) }
@@ -40,8 +41,7 @@ test "a later run that saves nothing doesn't stop an earlier one" {
 }
 
 test "a stamp from before a restart stops no run" {
-  today = start()
-  save(Instant { ..today, since_boot: today.since_boot + 1_000_000_000_000 }, "old")
+  save(stamps.before_restart(start()), "old")
   save(start(), "new")
   expect io.read_text("table") == "new"
 }
