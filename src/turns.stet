@@ -33,15 +33,14 @@ pub fn update<E>(file: Path, started: Instant, make: fn([u8]?) -> List<u8> fails
   ]
 
   loop {
-    place = locate(file)
-    draft = wait_for_turn(file, place)
-    is_saved = use_turn(file, place, draft, started, make) catch e {
-      _ = Disk.unlink(draft.handle)
+    turn = wait_for_turn(file)
+    is_saved = use_turn(turn, started, make) catch e {
+      _ = Disk.unlink(turn.draft.handle)
       fail e
     }
 
-    _ = Disk.unlink(draft.handle)  // It's gone already if it was published.
-    if is_saved { return io.sync_parent(place.path) }
+    _ = Disk.unlink(turn.draft.handle)  // It's gone already if it was published.
+    if is_saved { return io.sync_parent(turn.place.path) }
   }
 }
 
@@ -62,13 +61,17 @@ fn Place.is_same(self, other: Place) -> Bool {
   @name == other.name and @folder.stat().is_same_file(other.folder.stat())
 }
 
-// Returns the draft of the next table. There's one at a time, and a dead run's doesn't count.
-fn wait_for_turn(file: Path, place: Place) -> io.File {
+// To have the turn is to hold the draft of the next table. There's one at a time, and a dead run's
+// doesn't count.
+type Turn { file: Path, place: Place, draft: io.File }
+
+fn wait_for_turn(file: Path) -> Turn {
+  place = locate(file)
   began = Clock.monotonic()
   var has_said = false
   loop {
     match Disk.draft_in_turn(place.folder.handle, place.name, :writable, none) {
-      :ok(draft) => return io.File.of(draft, file.display())
+      :ok(draft) => return Turn { file, place, draft: io.File.of(draft, file.display()) }
       :failed(:busy) => if Timer.sleep(5ms) is not :woke { fail io.error(file, :busy) }
       :failed(reason) => fail io.error(file, reason)
     }
@@ -82,9 +85,7 @@ fn wait_for_turn(file: Path, place: Place) -> io.File {
 
 // Returns false, having saved nothing, if another program has changed the file.
 fn use_turn<E>(
-  file: Path,
-  place: Place,
-  draft: io.File,
+  turn: Turn,
   started: Instant,
   make: fn([u8]?) -> List<u8> fails E | io.Error,
 ) -> Bool {
@@ -99,22 +100,43 @@ fn use_turn<E>(
   claim if succeeds and result { publish returned _ or Stamp.put_in_place returned _ }
   claim before publish(_) { io.File.write_at returned _ }
 
-  if stamps.is_overtaken(file, started) { fail Overtaken {} }
-  contents = read_if_present(file)
-  text = make(contents)
+  if stamps.is_overtaken(turn.file, started) { fail Overtaken {} }
+  contents = read_if_present(turn.file)
+  turn.save(contents, make(contents), started)
+}
 
-  // A table that's right already stays in place, if it can take the stamp there.
-  stamp = stamps.begin(draft, started)
-  is_in_place = stamp.can_go_in_place() and contents == text
-  if not is_in_place {
-    draft.write_at(0, text)
-    stamp.finish(draft)
-    draft.sync()
+// Saves `text` over `contents`. This and its two ways return false as `use_turn` does.
+fn Turn.save(self, contents: [u8]?, text: [u8], started: Instant) -> Bool {
+  stamp = stamps.begin(@draft, started)
+  if stamp.can_go_in_place() and contents == text {
+    @restamp(contents, stamp)
+  } else {
+    @replace(contents, text, stamp)
   }
+}
 
-  if read_if_present(file) != contents or not place.is_same(locate(file)) { return false }
-  if is_in_place { stamp.put_in_place(file) } else { publish(draft) }
+// Leaves a table that's right already in place.
+fn Turn.restamp(self, contents: [u8]?, stamp: Stamp) -> Bool {
+  if @is_disturbed(contents) { return false }
+  stamp.put_in_place(@file)
   true
+}
+
+fn Turn.replace(self, contents: [u8]?, text: [u8], stamp: Stamp) -> Bool {
+  @draft.write_at(0, text)
+  stamp.finish(@draft)
+  @draft.sync()
+
+  // Writing is slow, so this comes after it, to leave another program the least time to slip in.
+  if @is_disturbed(contents) { return false }
+  publish(@draft)
+  true
+}
+
+// Says that another program has edited the file since it held `contents`, or has pointed a link on
+// the way to it elsewhere.
+fn Turn.is_disturbed(self, contents: [u8]?) -> Bool {
+  read_if_present(@file) != contents or not @place.is_same(locate(@file))
 }
 
 fn read_if_present(file: Path) -> List<u8>? {
@@ -124,9 +146,12 @@ fn read_if_present(file: Path) -> List<u8>? {
 fn publish(draft: io.File) {
   claim if succeeds { Disk.publish returned :done }
 
-  match Disk.publish(draft.handle, false, false) {
+  match Disk.publish(draft.handle, even_if_canceled: false, stays_open: false) {
     :done => {}
     :failed(reason) => fail draft.error(reason)
-    else => fail draft.error(:busy)
+
+    // The disk gave no sure answer in time, so the table may be the old one or the new one. That
+    // can't count as saved, and `:busy` is what `io` calls a file operation that timed out.
+    :timed_out | :canceled | :malformed => fail draft.error(:busy)
   }
 }
