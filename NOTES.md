@@ -1,7 +1,7 @@
 # Notes
 
 ## Open questions
-None.
+- Should a dry run refuse a TABLE that's a link to a missing name ending in `/` or `/.`? Today it exits with 0, and the real run then exits with 2 and writes nothing.
 
 ## Rules that must always hold
 1. Every bucket has exactly one destination, and it's a cluster of my plan.

@@ -2,10 +2,8 @@
 //
 // Only this module, src/turns.stet and src/stamps.stet touch files or print.
 import cli
-import file_details
 import io
 import system { Disk }
-import unix { FileInfo }
 import ./bucket_table
 import ./compiler
 import ./explanation
@@ -118,17 +116,6 @@ fn build(input: Plan, step: StepSize?, file: Path, contents: [u8]?) -> Output {
   Output { table_text: compiled.next.encode(), outcome }
 }
 
-// `file` is missing. Fails as a save would if that's because its folder is, but writes nothing.
-fn check_folder(file: Path) {
-  if file.name() is none or file.display().ends_with("/") { fail io.error(file, :invalid) }
-
-  // The limits only allow the table itself, so `io.stat` of its folder would be denied.
-  if FileInfo.open_parent(file, :read) is :failed(reason) { fail io.error(file, reason) }
-
-  // A save follows a link, and this fails in the same way if the link leads into a missing folder.
-  if io.exists(file) { _ = file_details.resolve_link(file) }
-}
-
 fn run(options: Options) -> Outcome {
   // A dry run changes no file.
   claim if options.is_dry_run { turns.update never called }
@@ -151,12 +138,7 @@ fn run(options: Options) -> Outcome {
   var input = parse_plan(plan_path, plan_text)
   file = options.table_file.path()
   if options.is_dry_run {
-    contents = io.read(file) catch io.Error { reason: :missing, .. } {
-      check_folder(file)
-      return build(input, options.step, file, none).outcome
-    }
-
-    return build(input, options.step, file, contents).outcome
+    return build(input, options.step, file, turns.peek(file)).outcome
   }
 
   // A pipe can only be read once, and waiting for it in a turn would hold up other runs.

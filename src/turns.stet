@@ -7,6 +7,7 @@ import clock { Timer }
 import file_details
 import io
 import system { Disk }
+import unix { FileInfo }
 import ./stamps { Instant, Stamp }
 
 // A run that started later has saved the table.
@@ -44,17 +45,42 @@ pub fn update<E>(file: Path, started: Instant, make: fn([u8]?) -> List<u8> fails
   }
 }
 
+// Returns what `update` would pass to `make`, but takes no turn and writes nothing. It too fails if
+// the file is missing because its folder is.
+pub fn peek(file: Path) -> List<u8>? {
+  contents = read_if_present(file)
+  if contents is none { check_folder(file) }
+  contents
+}
+
+// This can't call `locate`, which opens the folder in order to change it.
+fn check_folder(file: Path) {
+  if file_name(file) is none { fail io.error(file, :invalid) }
+
+  // The limits only allow the table itself, so `io.stat` of its folder would be denied.
+  if FileInfo.open_parent(file, :read) is :failed(reason) { fail io.error(file, reason) }
+
+  // A save follows a link, and this fails in the same way if the link leads into a missing folder.
+  if io.exists(file) { _ = file_details.resolve_link(file) }
+}
+
 // Where a table is saved, which is where it leads if it's a link.
 type Place { path: Path, folder: io.File, name: List<u8> }
 
 fn locate(file: Path) -> Place {
   path = file_details.resolve_link(file)
-  name = path.name() else fail io.error(file, :invalid)
-  if path.display().ends_with("/") { fail io.error(file, :invalid) }
+  name = file_name(path) else fail io.error(file, :invalid)
   match Disk.open_to_change(:path(path)) {
-    :ok(folder) => Place { path, folder: io.File.of(folder, file.display()), name: name.bytes }
+    :ok(folder) => Place { path, folder: io.File.of(folder, file.display()), name }
     :failed(reason) => fail io.error(file, reason)
   }
+}
+
+// Returns none if the path can only be a folder's, as one that ends in "/" or ".." is.
+fn file_name(path: Path) -> List<u8>? {
+  if path.display().ends_with("/") { return none }
+  name = try path.name()
+  name.bytes
 }
 
 fn Place.is_same(self, other: Place) -> Bool {

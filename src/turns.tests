@@ -1,5 +1,5 @@
 import system { FakeDisk, Fs }
-import unix { FakeProcess, FileControl, FileInfo, Process }
+import unix { FakeProcess, FileControl, Process }
 import ./stamps
 
 with Fs, Disk, FileInfo, FileControl = FakeDisk.new(), Process = FakeProcess.new()
