@@ -13,7 +13,7 @@ import ./plan_file
 import ./promises
 import ./report
 import ./source
-import ./stamps
+import ./stamps { Instant }
 import ./step_size { StepSize }
 import ./turns
 
@@ -66,7 +66,14 @@ fn parse_plan(file: Path, contents: [u8]) -> Plan {
   plan_file.parse(decode(file, contents)) catch source.Mistake(e) { fail bad_file(file, e) }
 }
 
-fn read_plan(file: Path) -> Plan { parse_plan(file, io.read(file)) }
+// A plan, and when the last of its text arrived.
+data Reading { input: Plan, received: Instant }
+
+fn read_plan(file: Path) -> Reading {
+  contents = io.read(file)
+  received = stamps.now()
+  Reading { input: parse_plan(file, contents), received }
+}
 
 fn wrong_size(found: Size, planned: Size) -> source.Mistake {
   sizes = "it has {plan.buckets_text(found)}, but the plan has {planned}"
@@ -131,43 +138,58 @@ fn run(options: Options) -> Outcome {
     last build returned output and result.is_finished == output.outcome.is_finished
   }
 
-  launched = stamps.now()
-  plan_path = options.plan_file.path()
-  plan_text = io.read(plan_path)
-  received = stamps.now()
-  var input = parse_plan(plan_path, plan_text)
+  if options.is_dry_run { preview(options) } else { save(options) }
+}
+
+fn preview(options: Options) -> Outcome {
+  input = read_plan(options.plan_file.path()).input
   file = options.table_file.path()
-  if options.is_dry_run {
-    return build(input, options.step, file, turns.peek(file)).outcome
-  }
+  build(input, options.step, file, turns.peek(file)).outcome
+}
 
-  // A pipe can only be read once, and waiting for it in a turn would hold up other runs.
-  is_plain_file = io.stat(plan_path)?.kind is some(:file)
-  started = if is_plain_file { launched } else { received }
+// The plan of a run that saves, and the moment that counts as the run's start. `path` is none for a
+// pipe, which can only be read once.
+type OpenPlan { input: Plan, path: Path?, started: Instant }
 
-  // Runs take turns here, so each one's moves are counted from the table that it replaces.
-  var outcome = Outcome { report: "", is_finished: false }
-  turns.update(file, started, contents => {
+// This comes before the run waits, so that a mistake is reported at once, and a slow pipe holds up
+// no other run.
+fn open_plan(path: Path) -> OpenPlan {
+  // A run starts when it's launched, unless it has to wait for a pipe. Finding out which may be
+  // slow, so the clock comes first.
+  launched = stamps.now()
+  Reading { input, received } = read_plan(path)
+  if io.stat(path)?.kind is some(:file) { return OpenPlan { input, path, started: launched } }
+  OpenPlan { input, path: none, started: received }
+}
+
+fn OpenPlan.refresh(edit self) {
+  if @path is some(path) { @input = read_plan(path).input }
+}
+
+// Runs take turns here, so each one's moves are counted from the table that it replaces.
+fn save(options: Options) -> Outcome {
+  var opened = open_plan(options.plan_file.path())
+  file = options.table_file.path()
+  turns.update(file, copy opened.started, contents => {
     // What's saved keeps the rules, and its moves are counted from what the file holds.
     claim if succeeds {
-      promises.may_replace(input, options.step, contents, result, outcome.is_finished)
+      promises.may_replace(
+        opened.input, options.step, contents, result.text, result.value.is_finished,
+      )
     }
 
     // A file is read again in this run's turn, so it's no older than the plan that made the table.
-    claim before build(_, _, _, _) { not is_plain_file or read_plan returned _ }
+    claim before build(_, _, _, _) { old opened.path is none or read_plan returned _ }
 
-    if is_plain_file { input = read_plan(plan_path) }
-    output = build(input, options.step, file, contents)
-    outcome = output.outcome
-    output.table_text.into_bytes()
+    opened.refresh()
+    Output { table_text, outcome } = build(opened.input, options.step, file, contents)
+    turns.Made { text: table_text.into_bytes(), value: outcome }
   }) catch turns.Overtaken(_) {
     fail Failure {
       problem: :overtaken,
       message: "{file}: a run that started later has saved this table, so nothing was written",
     }
   }
-
-  outcome
 }
 
 fn complain(problem: Problem, message: Str) -> u8 {

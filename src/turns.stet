@@ -13,10 +13,17 @@ import ./stamps { Instant, Stamp }
 // A run that started later has saved the table.
 pub data Overtaken {}
 
-// Waits for a turn, passes `make` what the file holds, or none if it's missing, and saves what it
-// returns. If another program changes the file meanwhile, this begins again.
-pub fn update<E>(file: Path, started: Instant, make: fn([u8]?) -> List<u8> fails E | io.Error) {
-  claim if succeeds { last use_turn returned true }
+// A file's new text, and what its maker wants back once that's saved.
+pub data Made<T> { text: List<u8>, value: T }
+
+// Waits for a turn, passes `make` what the file holds, or none if it's missing, and saves the text
+// that it makes. If another program changes the file meanwhile, this begins again.
+pub fn update<T: Owned + Copy, E>(
+  file: Path,
+  started: Instant,
+  make: fn([u8]?) -> Made<T> fails E | io.Error,
+) -> T {
+  claim if succeeds { last use_turn<T> returned some(_) }
 
   // Contents only change by a draft that's written and then published.
   claim never uses files except [
@@ -35,13 +42,15 @@ pub fn update<E>(file: Path, started: Instant, make: fn([u8]?) -> List<u8> fails
 
   loop {
     turn = wait_for_turn(file)
-    is_saved = use_turn(turn, started, make) catch e {
+    saved = use_turn(turn, started, make) catch e {
       _ = Disk.unlink(turn.draft.handle)
       fail e
     }
 
     _ = Disk.unlink(turn.draft.handle)  // It's gone already if it was published.
-    if is_saved { return io.sync_parent(turn.place.path) }
+    value = take saved else continue
+    io.sync_parent(turn.place.path)
+    return value
   }
 }
 
@@ -109,12 +118,12 @@ fn wait_for_turn(file: Path) -> Turn {
   }
 }
 
-// Returns false, having saved nothing, if another program has changed the file.
-fn use_turn<E>(
+// Returns none, having saved nothing, if another program has changed the file.
+fn use_turn<T: Owned + Copy, E>(
   turn: Turn,
   started: Instant,
-  make: fn([u8]?) -> List<u8> fails E | io.Error,
-) -> Bool {
+  make: fn([u8]?) -> Made<T> fails E | io.Error,
+) -> T? {
   // A run that finds a later stamp writes nothing, and leaves that stamp alone.
   claim before stamps.begin(_, _) { last stamps.is_overtaken returned false }
   claim before Disk.write_at(_, _, _) { last stamps.is_overtaken returned false }
@@ -123,15 +132,16 @@ fn use_turn<E>(
   }
 
   // A table counts as saved if its draft was written and published, or the file holds it already.
-  claim if succeeds and result { publish returned _ or Stamp.put_in_place returned _ }
+  claim if succeeds and result is not none { publish returned _ or Stamp.put_in_place returned _ }
   claim before publish(_) { io.File.write_at returned _ }
 
   if stamps.is_overtaken(turn.file, started) { fail Overtaken {} }
   contents = read_if_present(turn.file)
-  turn.save(contents, make(contents), started)
+  made = make(contents)
+  if turn.save(contents, made.text, started) { some(take made.value) } else { none }
 }
 
-// Saves `text` over `contents`. This and its two ways return false as `use_turn` does.
+// Saves `text` over `contents`. This and its two ways return false if the turn is disturbed.
 fn Turn.save(self, contents: [u8]?, text: [u8], started: Instant) -> Bool {
   stamp = stamps.begin(@draft, started)
   if stamp.can_go_in_place() and contents == text {

@@ -10,7 +10,9 @@ fn start() -> Instant {
   stamps.now()
 }
 
-fn save(started: Instant, text: Str) { update("table", started, _ => copy text.bytes) }
+fn save(started: Instant, text: Str) {
+  _ = update("table", started, _ => Made { text: copy text.bytes, value: 0 })
+}
 
 test "a run gives way to one that started later, and leaves no draft" {
   (first, second, third) = (start(), start(), start())
@@ -35,7 +37,7 @@ data Refused {}
 test "a later run that saves nothing doesn't stop an earlier one" {
   (first, second, third) = (start(), start(), start())
   save(first, "first")
-  expect update("table", third, _ => fail Refused {}) fails Refused {}
+  expect update<Int, Refused>("table", third, _ => fail Refused {}) fails Refused {}
   save(second, "second")
   expect io.list_names(".") == ["table"] and io.read_text("table") == "second"
 }
@@ -65,13 +67,14 @@ test "on a disk that has no attributes, the modification time is the stamp" {
 test "a table that another program changes in the turn is read again" {
   io.save("table", "old")
   var seen = List<Text>()
-  update("table", start(), contents => {
+  saved_try = update("table", start(), contents => {
     seen.push((contents else []).utf8_lossy())
     if seen.size == 1 { Fs.write_file("table", "edited") }
-    concat([contents else [], " and saved"])
+    Made { text: concat([contents else [], " and saved"]), value: seen.size }
   })
 
   expect seen == ["old", "edited"] and io.read_text("table") == "edited and saved"
+  expect saved_try == 2
 }
 
 test "a link that's pointed elsewhere in the turn is followed again" {
@@ -82,15 +85,16 @@ test "a link that's pointed elsewhere in the turn is followed again" {
 
   file_details.make_symlink("blue", "live")
   var calls = 0
-  update("live/table", start(), _ => {
+  saved_try = update("live/table", start(), _ => {
     calls += 1
     if calls == 1 {
       io.remove("live")
       file_details.make_symlink("green", "live")
     }
 
-    copy "new".bytes
+    Made { text: copy "new".bytes, value: calls }
   })
 
   expect io.read_text("blue/table") == "old" and io.read_text("green/table") == "new"
+  expect saved_try == 2
 }
