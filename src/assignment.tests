@@ -15,7 +15,7 @@ test "a first table is laid out in runs" {
   expect assign([none, none, none, none], only([], 4), [1, 0, 3]) == [0, 2, 2, 2]
 }
 
-test "a cluster keeps its lowest buckets, and only its surplus moves" {
+test "a cluster's lowest buckets stay, and only its surplus moves" {
   expect assign([1, 0, 1, 0, 1, none], only([], 6), [2, 1, 3]) == [1, 0, 2, 0, 2, 2]
 }
 

@@ -30,7 +30,7 @@ pub data WrongSize { buckets: Size }
 pub fn compile(input: Plan, previous: BucketTable?, step: BucketCount? = none) -> Compiled {
   claim if succeeds { promises.covers_every_bucket(input, result.next.by_bucket()) }
   claim if succeeds { promises.avoids_drained(input, result.next.by_bucket()) }
-  claim if succeeds { promises.keeps_caps(input, result.next.by_bucket()) }
+  claim if succeeds { promises.obeys_caps(input, result.next.by_bucket()) }
   claim if succeeds and previous is some(was) {
     promises.moves_fewest(was.by_bucket(), result.next.by_bucket())
   }
@@ -82,10 +82,11 @@ pub fn compile(input: Plan, previous: BucketTable?, step: BucketCount? = none) -
   kept = count_kept(input, before, is_kept)
   goal = rounding.round_shares(poured.shares, held, kept, input.buckets, id => spares.send_one(id))
 
-  remaining = List.filled_by(held.size, id => input.clusters[id].may_keep(held[id], input.buckets))
-  forced = input.buckets - remaining.sum()
+  unforced =
+    List.filled_by(held.size, id => input.clusters[id].count_unforced(held[id], input.buckets))
+  forced = input.buckets - unforced.sum()
   counts = if previous is not none and step is some(most) {
-    stepping.advance(remaining, forced, goal, most)
+    stepping.advance(unforced, forced, goal, most)
   } else {
     goal
   }
@@ -96,9 +97,9 @@ pub fn compile(input: Plan, previous: BucketTable?, step: BucketCount? = none) -
   proof if previous is some(was) {
     fewest_by_name(input, before, was.by_bucket(), next.owners, next.by_bucket(), counts)
     held_by_name(input.clusters, before, was.by_bucket())
-    forced_by_name(input, was.by_bucket(), remaining)
+    forced_by_name(input, was.by_bucket(), unforced)
     moves_agree(input.clusters, before, was.by_bucket(), next.owners, next.by_bucket())
-    prove assignment.are_gains(before, counts, stepping.excess(counts, remaining))
+    prove assignment.are_gains(before, counts, stepping.excess(counts, unforced))
   }
 
   Compiled { flow: poured, goal, counts, forced, next }

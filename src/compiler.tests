@@ -156,9 +156,9 @@ fn expect_steps_to_goal(sketch: model.Sketch, start: BucketTable, step: BucketCo
   while announced != 0 {
     compiled = compile(input, current, step)
     (before, after) = (owner_names(current), owner_names(compiled.next))
-    remaining = sketch.remaining(before)
-    expect compiled.goal == goal and compiled.forced == sketch.buckets - remaining.sum()
-    expect sketch.counts(after) == model.after_step(remaining, goal, step)
+    unforced = sketch.unforced(before)
+    expect compiled.goal == goal and compiled.forced == sketch.buckets - unforced.sum()
+    expect sketch.counts(after) == model.after_step(unforced, goal, step)
     expect after == sketch.reassign(before, sketch.counts(after))
 
     moved = moved_buckets(before, after)

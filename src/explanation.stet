@@ -46,7 +46,7 @@ pub fn of_refusal(input: Plan, refusal: DoesNotFit) -> Text {
 fn obstacle(input: Plan, cluster: Cluster, share: Fraction) -> Text? {
   if cluster.status is not :active { return "is {cluster.status.name}" }
   if not cluster.is_full(share, input.buckets) { return none }
-  allowed = plan.buckets_text(cluster.limit(input.buckets))
+  allowed = plan.buckets_text(cluster.goal_limit(input.buckets))
   match try cluster.cap {
     :percent(percent) => "is full: its cap of {percent.full_decimal()}% allows {allowed}"
     :buckets(_) => "is full: its cap is {allowed}"

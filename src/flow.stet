@@ -40,12 +40,12 @@ pub fn pour(input: Plan) -> Flow {
   // No cluster's share is above its cap, and a drained or leaving one's is 0.
   claim if succeeds {
     result.shares.size == input.clusters.size and every id, cluster in input.clusters {
-      result.shares[id].is_within(cluster.limit(input.buckets))
+      result.shares[id].is_within(cluster.goal_limit(input.buckets))
     }
   }
 
   total = Fraction(input.buckets)
-  var tanks = input.clusters.map(cluster => empty_tank(cluster.limit(input.buckets)))
+  var tanks = input.clusters.map(cluster => empty_tank(cluster.goal_limit(input.buckets)))
   var routes = List.filled(input.rules.size, Route {}), poured = Fraction(0), round: Size = 0
   var tally = Tally(input)
   spec limits = tanks.map(tank => tank.limit)

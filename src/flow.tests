@@ -127,7 +127,7 @@ test "without slivers, a plan is only refused if its clusters lack the room" (se
   var rng = random.new(seed), capacity = 0
   sketch = model.random_sketch(edit rng, 12, plain: true)
   for at, site in sketch.sites {
-    if sketch.top.sites().has(at) { capacity += site.limit }
+    if sketch.top.sites().has(at) { capacity += site.goal_limit }
   }
 
   expect (pour_sketch(sketch) is none) == (capacity < 12)

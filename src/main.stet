@@ -171,7 +171,7 @@ fn save(options: Options) -> Outcome {
   var opened = open_plan(options.plan_file.path())
   file = options.table_file.path()
   turns.update(file, copy opened.started, contents => {
-    // What's saved keeps the rules, and its moves are counted from what the file holds.
+    // What's saved obeys the rules, and its moves are counted from what the file holds.
     claim if succeeds {
       promises.may_replace(
         opened.input, options.step, contents, result.text, result.value.is_finished,

@@ -11,10 +11,13 @@ pub type Node = site(Int) | split(List<Part>) | fallback(List<Node>)
 // `weight` is in hundredths. If it's a percentage, so are the other weights of its split.
 pub data Part { weight: Int, is_percent: Bool = false, is_sliver: Bool, node: Node }
 
-// `limit` is the most buckets that `options` allow in the goal, and `step_limit` on the way there.
-pub data Site { options: Text, limit: Int, step_limit: Int }
+// `goal_limit` is the most buckets that `options` allow in the goal, and `step_limit` on the way
+// there.
+pub data Site { options: Text, goal_limit: Int, step_limit: Int }
 
-fn Site.new(options: Str, limit: Int) -> Site { Site { options, limit, step_limit: limit } }
+fn Site.new(options: Str, goal_limit: Int) -> Site {
+  Site { options, goal_limit, step_limit: goal_limit }
+}
 
 // The plan only has the `declared` ones of `sites`, in that order. Each of `keeps` is a first and a
 // last bucket.
@@ -134,8 +137,8 @@ fn random_site(edit rng: random.Rng, buckets: Int) -> Site {
   match rng.below(16) {
     0 => Site("drained {capped.options}", 0)
     1 => Site("{capped.options} drained", 0)
-    2 => Site { options: "leaving {capped.options}", limit: 0, step_limit: capped.limit }
-    3 => Site { options: "{capped.options} leaving", limit: 0, step_limit: capped.limit }
+    2 => Site { options: "leaving {capped.options}", goal_limit: 0, step_limit: capped.goal_limit }
+    3 => Site { options: "{capped.options} leaving", goal_limit: 0, step_limit: capped.goal_limit }
     else => capped
   }
 }
@@ -271,7 +274,7 @@ const tiny = 1e-10
 // Sends the traffic in drops, and halves a drop that would overfill a cluster. Returns none if the
 // plan doesn't fit.
 pub fn Sketch.shares(self) -> List<F64>? {
-  var room = @sites.map(site => F64(site.limit)), left = F64(@buckets), drop = 1.0
+  var room = @sites.map(site => F64(site.goal_limit)), left = F64(@buckets), drop = 1.0
   while left > 1e-8 {
     if not @top.is_open(room) { return none }
     drop = min(drop, left)
@@ -286,7 +289,7 @@ pub fn Sketch.shares(self) -> List<F64>? {
     }
   }
 
-  List.filled_by(room.size, at => F64(@sites[at].limit) - room[at])
+  List.filled_by(room.size, at => F64(@sites[at].goal_limit) - room[at])
 }
 
 fn Node.is_open(self, room: [F64]) -> Bool {
@@ -324,7 +327,7 @@ pub fn random_counts(edit rng: random.Rng, clusters: Int, total: Int) -> List<Si
 }
 
 // Makes a table in which most clusters have their shares rounded up, so that more of them hold a
-// spare bucket than can keep one. Each owner is a position in `names`.
+// spare bucket than can have one. Each owner is a position in `names`.
 pub fn Sketch.random_crowd(self, shares: [F64], edit rng: random.Rng) -> List<Size> {
   var owners = List<Size>()
   for at in rng.sample(@declared, @declared.size) {
@@ -342,7 +345,7 @@ pub fn Sketch.counts(self, owners: [Text]) -> List<Size> {
 }
 
 // The same, without the buckets that are forced to move.
-pub fn Sketch.remaining(self, owners: [Text]) -> List<Size> {
+pub fn Sketch.unforced(self, owners: [Text]) -> List<Size> {
   held = @counts(owners)
   List.filled_by(held.size, place => min(held[place], @sites[@declared[place]].step_limit))
 }
@@ -368,16 +371,16 @@ pub fn Sketch.reassign(self, before: [Text], counts: [Size]) -> List<Text> {
   owners
 }
 
-// The counts after a step. `remaining` is what each cluster holds once its forced moves have left
+// The counts after a step. `unforced` is what each cluster holds once its forced moves have left
 // it.
-pub fn after_step(remaining: [Size], goal: [Size], step: Int) -> List<Size> {
-  above = List.filled_by(remaining.size, at => max(remaining[at] - goal[at], 0))
-  below = List.filled_by(remaining.size, at => max(goal[at] - remaining[at], 0))
-  forced = goal.sum() - remaining.sum()
+pub fn after_step(unforced: [Size], goal: [Size], step: Int) -> List<Size> {
+  above = List.filled_by(unforced.size, at => max(unforced[at] - goal[at], 0))
+  below = List.filled_by(unforced.size, at => max(goal[at] - unforced[at], 0))
+  forced = goal.sum() - unforced.sum()
   var others = 0
   while forced + others < step and others < above.sum() { others += 1 }
   (taken, given) = (deal(others, above), deal(forced + others, below))
-  List.filled_by(remaining.size, at => remaining[at] - taken[at] + given[at])
+  List.filled_by(unforced.size, at => unforced[at] - taken[at] + given[at])
 }
 
 // Deals buckets one at a time, each to the first cluster that's furthest below its exact part.

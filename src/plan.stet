@@ -164,21 +164,21 @@ pub fn Cap.in_buckets(self, total: BucketCount) -> Size {
 }
 
 // Says that this cluster's goal may be `count` buckets in a table of `total`.
-pub spec fn Cluster.may_have(self, count: Int, total: Int) -> Bool {
+pub spec fn Cluster.allows_as_goal(self, count: Int, total: Int) -> Bool {
   if @status is not :active { return count <= 0 }
   if @cap is some(cap) { cap.allows(count, total) } else { count <= total }
 }
 
 // The most buckets that this cluster's goal may be in a table of `total`.
-pub fn Cluster.limit(self, total: BucketCount) -> Size {
-  claim every count: Size { @may_have(count, total) == (count <= result) }
+pub fn Cluster.goal_limit(self, total: BucketCount) -> Size {
+  claim every count: Size { @allows_as_goal(count, total) == (count <= result) }
 
   if @status is not :active { return 0 }
   if @cap is some(cap) { cap.in_buckets(total) } else { total }
 }
 
-// Says that this cluster may hold `count` buckets on the way to its goal.
-pub spec fn Cluster.may_hold(self, count: Int, total: Int) -> Bool {
+// Says that this cluster may hold `count` buckets after a step on the way to its goal.
+pub spec fn Cluster.allows_in_step(self, count: Int, total: Int) -> Bool {
   if @status is :drained { return count <= 0 }
   if @cap is some(cap) { cap.allows(count, total) } else { true }
 }
@@ -193,9 +193,10 @@ pub spec fn Cluster.unforced(self, held: Int, total: Int) -> Int {
   }
 }
 
-pub fn Cluster.may_keep(self, held: Size, total: BucketCount) -> Size {
+// Computes `unforced`, which only claims can use.
+pub fn Cluster.count_unforced(self, held: Size, total: BucketCount) -> Size {
   claim result == @unforced(held, total)
-  claim result <= held and @may_hold(result, total)
+  claim result <= held and @allows_in_step(result, total)
 
   if @status is :drained { return 0 }
   if @cap is some(cap) { min(held, cap.in_buckets(total)) } else { held }

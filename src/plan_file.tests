@@ -11,7 +11,7 @@ fn mistake_in(text: Str) -> Text {
 
 fn limit_of(options: Str) -> Size {
   parsed = parse("buckets 64\ncluster a {options}\na")
-  parsed.clusters[0].limit(parsed.buckets)
+  parsed.clusters[0].goal_limit(parsed.buckets)
 }
 
 test "a cap is rounded down to whole buckets, and a drained cluster has no room" {

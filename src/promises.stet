@@ -40,7 +40,7 @@ pub spec fn avoids_leaving(input: Plan, owners: [[u8]]) -> Bool {
 }
 
 // Rule 3: no cluster gets more than its cap, not even by rounding.
-pub spec fn keeps_caps(input: Plan, owners: [[u8]]) -> Bool {
+pub spec fn obeys_caps(input: Plan, owners: [[u8]]) -> Bool {
   every cluster in input.clusters {
     if cluster.cap is some(cap) { cap.allows(owners.count_of(cluster.name), input.buckets) }
   }
@@ -85,15 +85,15 @@ pub spec fn approaches(share: Fraction, was: Int, now: Int) -> Bool {
 }
 
 // Rule 9: no table is too large to build.
-pub spec fn keeps_size_limit(input: Plan) -> Bool { input.buckets <= 16_777_216 }
+pub spec fn obeys_size_limit(input: Plan) -> Bool { input.buckets <= 16_777_216 }
 
 // Rule 10: no step moves more buckets than the step or the forced moves, whichever is more.
-pub spec fn keeps_step(input: Plan, step: StepSize, before: [[u8]], after: [[u8]]) -> Bool {
+pub spec fn obeys_step(input: Plan, step: StepSize, before: [[u8]], after: [[u8]]) -> Bool {
   moved = changes(before, after)
   step.allows(moved, input.buckets) or moved <= forced_moves(input, before)
 }
 
-// Every bucket is forced to move, apart from those that the plan's clusters may keep.
+// Every bucket is forced to move, apart from those that the plan lets stay for now.
 pub spec fn forced_moves(input: Plan, before: [[u8]]) -> Int {
   before.size
     - input.clusters.sum(cluster => cluster.unforced(before.count_of(cluster.name), input.buckets))
@@ -129,15 +129,15 @@ pub spec fn may_replace(
 
   text == bucket_table.text_of(after)
     and covers_every_bucket(input, after)
-    and keeps_size_limit(input)
+    and obeys_size_limit(input)
     and avoids_drained(input, after)
-    and keeps_caps(input, after)
+    and obeys_caps(input, after)
     and if is_finished { is_goal(input, after) } else { step is not none and was is not none }
 }
 
 spec fn may_follow(input: Plan, step: StepSize?, before: [[u8]], after: [[u8]]) -> Bool {
   moves_fewest(before, after)
-    and (if step is some(size) { keeps_step(input, size, before, after) })
+    and (if step is some(size) { obeys_step(input, size, before, after) })
     and never_grows_leaving(input, before, after)
     and honors_keeps(input, before, after)
     and flow.pour(input) returns poured

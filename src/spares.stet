@@ -69,7 +69,7 @@ fn Spares.link(edit self, from: Size, to: Size) {
 }
 
 // Sends a spare bucket to this cluster, or returns false if none can reach it. Earlier buckets may
-// take other ways to make room, but each cluster keeps as many as it was sent.
+// take other ways to make room, but each cluster still has as many as it was sent.
 pub fn Spares.send_one(edit self, cluster: Size) -> Bool {
   (start, onward) = @find_way(cluster) else return false
   @waiting[start] -= 1

@@ -63,7 +63,7 @@ fn expect_nearest(input: Plan, compiled: compiler.Compiled) -> List<List<Int>> {
   ways.filter(way => shortfall(shares, way) == least)
 }
 
-test "the counts are the nearest that keep every rule and cluster within a bucket" (seed: u64) {
+test "the counts are the nearest that leave every rule and cluster within a bucket" (seed: u64) {
   var rng = random.new(seed)
   for buckets in [2, 7, 30] {
     input = plan_file.parse(model.random_sketch(edit rng, buckets).source())

@@ -4,26 +4,26 @@
 import ./fraction { Fraction }
 import ./rounding
 
-// Returns the counts after a step. `remaining` is what the clusters hold apart from the `forced`
+// Returns the counts after a step. `unforced` is what the clusters hold apart from the `forced`
 // buckets, which all move, even if they exceed the step.
-pub fn advance(remaining: [Size], forced: Size, goal: [Size], step: Size) -> List<Size> {
-  require remaining.size == goal.size and remaining.sum() + forced == goal.sum()
+pub fn advance(unforced: [Size], forced: Size, goal: [Size], step: Size) -> List<Size> {
+  require unforced.size == goal.size and unforced.sum() + forced == goal.sum()
 
   // No cluster passes its goal or moves away from it.
   claim result.size == goal.size
   claim every id, count in result {
-    min(remaining[id], goal[id]) <= count <= max(remaining[id], goal[id])
+    min(unforced[id], goal[id]) <= count <= max(unforced[id], goal[id])
   }
 
   // Every bucket that moves is one that a cluster gains.
-  claim excess(result, remaining).sum() <= max(step, forced)
+  claim excess(result, unforced).sum() <= max(step, forced)
 
-  to_lose = excess(remaining, goal)
-  to_gain = excess(goal, remaining)
-  unforced = min(max(step - forced, 0), to_lose.sum())
-  lost = apportion(unforced, to_lose)
-  gained = apportion(forced + unforced, to_gain)
-  List.filled_by(goal.size, id => remaining[id] - lost[id] + gained[id])
+  to_lose = excess(unforced, goal)
+  to_gain = excess(goal, unforced)
+  chosen = min(max(step - forced, 0), to_lose.sum())
+  lost = apportion(chosen, to_lose)
+  gained = apportion(forced + chosen, to_gain)
+  List.filled_by(goal.size, id => unforced[id] - lost[id] + gained[id])
 }
 
 // How far each of `counts` is above its item in `others`, or 0 if it isn't.

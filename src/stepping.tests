@@ -24,9 +24,9 @@ test "a step gives the model's counts" (seed: u64) {
   var rng = random.new(seed)
   (clusters, buckets) = (1 + rng.below(7), 1 + rng.below(60))
   forced = rng.below(buckets + 1) * rng.below(2)
-  remaining = model.random_counts(edit rng, clusters, buckets - forced)
+  unforced = model.random_counts(edit rng, clusters, buckets - forced)
   goal = model.random_counts(edit rng, clusters, buckets)
   for step in 1..=buckets + 1 {
-    expect advance(remaining, forced, goal, step) == model.after_step(remaining, goal, step)
+    expect advance(unforced, forced, goal, step) == model.after_step(unforced, goal, step)
   }
 }

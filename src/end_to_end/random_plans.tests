@@ -12,7 +12,7 @@ fn expect_follows_plan(sketch: model.Sketch, shares: [F64], before: [Text], afte
   var gained = 0
   for at, name in model.names {
     count = after.count(owner => owner == name)
-    expect count <= sketch.sites[at].limit
+    expect count <= sketch.sites[at].goal_limit
     expect (F64(count) - shares[at]).abs() < 1.0 - 1e-6
     gained += max(count - before.count(owner => owner == name), 0)
   }
@@ -102,7 +102,7 @@ fn expect_run_follows(sketch: model.Sketch) {
   expect saved_owners("live") == after
 }
 
-test "a series of random plans keeps every rule in the saved table" (seed: u64) with scenarios {
+test "a series of random plans obeys every rule in the saved table" (seed: u64) with scenarios {
   var rng = random.new(seed)
   buckets = 1 + rng.below(40)
   with_tool(() => {
@@ -142,12 +142,12 @@ fn expect_step_follows(sketch: model.Sketch, step: Int) {
     return
   }
 
-  (remaining, goal) = (sketch.remaining(before), sketch.counts(saved_owners("whole")))
-  expect sketch.counts(after) == model.after_step(remaining, goal, step)
-  expect sketch.remaining(after).sum() == sketch.buckets
+  (unforced, goal) = (sketch.unforced(before), sketch.counts(saved_owners("whole")))
+  expect sketch.counts(after) == model.after_step(unforced, goal, step)
+  expect sketch.unforced(after).sum() == sketch.buckets
   expect result.exit_code == if sketch.counts(after) == goal { 0 } else { 4 }
   expect result.stdout.contains("\nStill to move: ") == (result.exit_code == 4)
-  expect result.stdout.contains("\nForced: ") == (sketch.buckets - remaining.sum() > step)
+  expect result.stdout.contains("\nForced: ") == (sketch.buckets - unforced.sum() > step)
   expect_report_matches(result.stdout, sketch, before, after)
   expect_keeps_follow(result.stdout, sketch, before, after)
   expect_empty_shares_flagged(result.stdout, sketch, goal)

@@ -62,7 +62,7 @@ test "a table that can't be read isn't taken for a missing one" with scenarios {
   })
 }
 
-test "a table's comments and blank lines are ignored, and aren't kept" with scenarios {
+test "a table's comments and blank lines are ignored, and aren't saved" with scenarios {
   with_tool(() => {
     write_file("table", "\u{feff}# by hand\r\n0 b # was a\r\n\r\n1\ta\r\n  2 b\r\n3 a")
     expect run_command("even table").stdout.contains("No bucket changes owner.")

@@ -21,7 +21,7 @@ proof fn counts_agree(clusters: [Cluster], ids: [Size], owners: [[u8]], id: Int)
 
 spec fn are_allowed(input: Plan, counts: [Size]) -> Bool {
   counts.size == input.clusters.size
-    and every id, cluster in input.clusters { cluster.may_hold(counts[id], input.buckets) }
+    and every id, cluster in input.clusters { cluster.allows_in_step(counts[id], input.buckets) }
 }
 
 proof fn counts_by_name(input: Plan, ids: [Size], owners: [[u8]], counts: [Size]) {
@@ -29,7 +29,7 @@ proof fn counts_by_name(input: Plan, ids: [Size], owners: [[u8]], counts: [Size]
   require has_counts(ids, input.buckets, counts), are_allowed(input, counts)
   claim every id, cluster in input.clusters { owners.count_of(cluster.name) == counts[id] }
   claim promises.covers_every_bucket(input, owners)
-  claim promises.avoids_drained(input, owners) and promises.keeps_caps(input, owners)
+  claim promises.avoids_drained(input, owners) and promises.obeys_caps(input, owners)
 }
 
 proof fn moves_agree(
@@ -95,11 +95,11 @@ proof fn held_by_name(clusters: [Cluster], was: [Size?], before: [[u8]]) {
   }
 }
 
-proof fn forced_by_name(input: Plan, before: [[u8]], remaining: [Size]) {
-  require remaining.size == input.clusters.size
+proof fn forced_by_name(input: Plan, before: [[u8]], unforced: [Size]) {
+  require unforced.size == input.clusters.size
   require every id, cluster in input.clusters {
-    remaining[id] == cluster.unforced(before.count_of(cluster.name), input.buckets)
+    unforced[id] == cluster.unforced(before.count_of(cluster.name), input.buckets)
   }
 
-  claim promises.forced_moves(input, before) == before.size - remaining.sum()
+  claim promises.forced_moves(input, before) == before.size - unforced.sum()
 }
