@@ -4,9 +4,10 @@ part proofs/compiler
 import ./assignment { has_counts, owned }
 import ./bucket_table { BucketTable }
 import ./flow { Flow }
+import ./fraction { Fraction }
 import ./plan { BucketCount, Cluster, Plan }
 import ./promises
-import ./rounding
+import ./rounding { Holding }
 import ./spares { Spares }
 import ./stepping
 
@@ -76,14 +77,16 @@ pub fn compile(input: Plan, previous: BucketTable?, step: BucketCount? = none) -
 
   poured = flow.pour(input)
   before = previous_owners(input, previous)
-  var spares = Spares(input, poured.carried, poured.shares)
-  held = count_held(input, before)
   is_kept = input.mark_kept()
-  kept = count_kept(input, before, is_kept)
-  goal = rounding.round_shares(poured.shares, held, kept, input.buckets, id => spares.send_one(id))
+  holdings = count_holdings(input, before, is_kept)
+  var spares = Spares(input, poured.carried, poured.shares)
+  takers = spares.deal(rounding.by_remainder_and_holding(poured.shares, holdings))
+  goal = rounding.round_shares(poured.shares, input.buckets, takers)
 
-  unforced =
-    List.filled_by(held.size, id => input.clusters[id].count_unforced(held[id], input.buckets))
+  unforced = List.filled_by(holdings.size, id => {
+    input.clusters[id].count_unforced(holdings[id].held, input.buckets)
+  })
+
   forced = input.buckets - unforced.sum()
   counts = if previous is not none and step is some(most) {
     stepping.advance(unforced, forced, goal, most)
@@ -99,6 +102,7 @@ pub fn compile(input: Plan, previous: BucketTable?, step: BucketCount? = none) -
     held_by_name(input.clusters, before, was.by_bucket())
     forced_by_name(input, was.by_bucket(), unforced)
     moves_agree(input.clusters, before, was.by_bucket(), next.owners, next.by_bucket())
+    steps_toward(input, poured.shares, holdings, goal, counts)
     prove assignment.are_gains(before, counts, stepping.excess(counts, unforced))
   }
 
@@ -126,24 +130,17 @@ fn previous_owners(input: Plan, previous: BucketTable?) -> List<Size?> {
   was.owners.map(owner => ids[owner])
 }
 
-fn count_held(input: Plan, before: [Size?]) -> List<Size> {
+fn count_holdings(input: Plan, before: [Size?], is_kept: [Bool]) -> List<Holding> {
   claim result.size == input.clusters.size
-  claim every id, count in result { count == assignment.held(before, id) }
+  claim every id, holding in result { holding.held == assignment.held(before, id) }
 
-  var held = List<Size>.filled(input.clusters.size, 0)
-  for owner in before {
-    if owner is some(cluster) { held[cluster] += 1 }
-  }
-
-  held
-}
-
-// How many kept buckets each cluster has.
-fn count_kept(input: Plan, before: [Size?], is_kept: [Bool]) -> List<Size> {
-  var kept = List<Size>.filled(input.clusters.size, 0)
+  var holdings = List.filled(input.clusters.size, Holding {})
   for bucket, owner in before {
-    if is_kept[bucket] and owner is some(cluster) { kept[cluster] += 1 }
+    if owner is some(cluster) {
+      holdings[cluster].held += 1
+      if is_kept[bucket] { holdings[cluster].kept += 1 }
+    }
   }
 
-  kept
+  holdings
 }

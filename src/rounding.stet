@@ -1,18 +1,9 @@
 // Rounds exact shares to whole buckets, by the largest remainder method.
 import ./fraction { Fraction }
 
-// `shares` add up to `total`. `held` says how many buckets each cluster has now, and `kept` how
-// many of those are kept. `send_spare` finds a spare bucket for a cluster, or returns false if it
-// has to be passed over.
-pub fn round_shares(
-  shares: [Fraction],
-  held: [Size],
-  kept: [Size],
-  total: Size,
-  send_spare: fn(Size) -> Bool,
-) -> List<Size> {
-  require held.size == kept.size == shares.size
-
+// `shares` add up to `total`. Rounds each down, and gives the spare buckets to the first clusters
+// in `order`, one each.
+pub fn round_shares(shares: [Fraction], total: Size, order: [Size]) -> List<Size> {
   // No bucket is lost or made up, and a share only goes to a whole number next to it.
   claim result.size == shares.size and result.sum() == total
   claim every cluster, share in shares { share.floor() <= result[cluster] <= share.ceiling() }
@@ -21,41 +12,59 @@ pub fn round_shares(
   floors = shares.map(share => share.floor())
   ceilings = shares.map(share => share.ceiling())
   var counts = copy floors, spare = total - floors.sum()
-  for cluster in by_priority(shares, held, kept) {
-    // Whatever `send_spare` answers, no count leaves the whole numbers next to its share.
+  for cluster in order {
+    // Whatever the order, no count leaves the whole numbers next to its share.
     invariant every each, count in counts { floors[each] <= count <= ceilings[each] }
 
-    if spare > 0 and counts[cluster] < ceilings[cluster] and send_spare(cluster) {
+    if spare > 0 and counts[cluster] < ceilings[cluster] {
       counts[cluster] += 1
       spare -= 1
     }
   }
 
   if spare != 0 {
-    panic("the shares add up to the total, and every spare bucket is sent")
+    panic("the shares add up to the total, and every spare bucket has a taker")
   }
 
   counts
 }
 
-// Puts the largest remainder first. In a tie, a cluster that would lose a kept bucket without the
+// The clusters whose shares aren't whole, with the largest remainder first. In a tie, the plan's
+// order decides.
+pub fn by_remainder(shares: [Fraction]) -> List<Size> {
+  rank(shares, List.filled_by(shares.size, cluster => cluster))
+}
+
+// How many buckets a cluster has now, and how many of those are kept.
+pub data Holding { held: Size = 0, kept: Size = 0 }
+
+// The same as `by_remainder`, but in a tie, a cluster that would lose a kept bucket without the
 // spare comes first. Next is one that already has the extra bucket, so that reordering a plan's
-// lines moves nobody. After that, the plan's order decides.
+// lines moves nobody.
 //
 // A step toward the result can only raise a cluster that won its tie, and lower one that lost. So
 // the goal stays the same from step to step.
-fn by_priority(shares: [Fraction], held: [Size], kept: [Size]) -> List<Int> {
-  remainders = shares.map(share => share.minus(Fraction(share.floor())))
+pub fn by_remainder_and_holding(shares: [Fraction], holdings: [Holding]) -> List<Size> {
+  require holdings.size == shares.size
+
   stakes = List.filled_by(shares.size, cluster => {
     floor = shares[cluster].floor()
-    (kept[cluster] > floor, held[cluster] > floor)
+    (holdings[cluster].kept > floor, holdings[cluster].held > floor)
   })
 
-  var clusters = List.filled_by(shares.size, cluster => Int(cluster))
-  clusters.sort_with((a, b) => {
-    if remainders[a] == remainders[b] { return stakes[a] > stakes[b] }
-    remainders[b].is_below(remainders[a])
+  var clusters = List<Size>.filled_by(shares.size, cluster => cluster)
+  clusters.sort_with((a, b) => stakes[a] > stakes[b])
+  rank(shares, clusters)
+}
+
+// Sorts those of `clusters` that have a remainder by it. Ties stay in the order that's given.
+fn rank(shares: [Fraction], clusters: [Size]) -> List<Size> {
+  remainders = shares.map(share => share.minus(Fraction(share.floor())))
+  var ranked = clusters.filter(cluster => not remainders[cluster].is_zero())
+  ranked.sort_with((a, b) => {
+    // Testing for a tie is much quicker than comparing two long fractions.
+    remainders[a] != remainders[b] and remainders[b].is_below(remainders[a])
   })
 
-  clusters
+  ranked
 }

@@ -2,8 +2,13 @@ fn shares_of(total: Size, weights: [Size]) -> List<Fraction> {
   weights.map(weight => Fraction(total * weight).over(Fraction(weights.sum())))
 }
 
+fn order_of(shares: [Fraction], held: [Size], kept: [Size]) -> List<Size> {
+  holdings = List.filled_by(held.size, id => Holding { held: held[id], kept: kept[id] })
+  by_remainder_and_holding(shares, holdings)
+}
+
 fn round_freely(shares: [Fraction], held: [Size], total: Size) -> List<Size> {
-  round_shares(shares, held, List.filled(held.size, 0), total, _ => true)
+  round_shares(shares, total, order_of(shares, held, List.filled(held.size, 0)))
 }
 
 test "the largest remainders get the spare buckets, whoever holds them now" {
@@ -20,10 +25,17 @@ test "a tie goes to the cluster that has the bucket, and then to the first" {
 
 test "a kept bucket only decides a tie if it would move without the spare" {
   thirds = shares_of(10, [1, 1, 1])
-  expect round_shares(thirds, [4, 6, 0], [3, each(4, 6), 0], 10, _ => true) == [3, 4, 3]
-  expect round_shares(thirds, [4, 6, 0], [0, 3, 0], 10, _ => true) == [4, 3, 3]
-  expect round_shares(thirds, [4, 6, 0], [4, 6, 0], 10, _ => true) == [4, 3, 3]
-  expect round_shares(thirds, [4, 6, 0], [0, 6, 0], 10, id => id != 1) == [4, 3, 3]
+  expect round_shares(thirds, 10, order_of(thirds, [4, 6, 0], [3, each(4, 6), 0])) == [3, 4, 3]
+  expect round_shares(thirds, 10, order_of(thirds, [4, 6, 0], [0, 3, 0])) == [4, 3, 3]
+  expect round_shares(thirds, 10, order_of(thirds, [4, 6, 0], [4, 6, 0])) == [4, 3, 3]
+
+  passing_over_1 = order_of(thirds, [4, 6, 0], [0, 6, 0]).filter(id => id != 1)
+  expect round_shares(thirds, 10, passing_over_1) == [4, 3, 3]
+}
+
+test "by their remainders alone, a tie goes to the first cluster" {
+  // The shares are 1.25, 2, 0.5 and 1.25.
+  expect by_remainder(shares_of(5, [5, 8, 2, 5])) == [2, 0, 3]
 }
 
 test "a whole share is never rounded up" {

@@ -68,9 +68,21 @@ fn Spares.link(edit self, from: Size, to: Size) {
   @links.push(Link { from, to })
 }
 
+// Offers one spare bucket to each of these clusters in turn, and returns those that get one. A
+// cluster is passed over if none can reach it.
+pub fn Spares.deal(edit self, clusters: [Size]) -> List<Size> {
+  total = @waiting.sum()
+  var takers = List<Size>()
+  for cluster in clusters {
+    if takers.size < total and @send_one(cluster) { takers.push(cluster) }
+  }
+
+  takers
+}
+
 // Sends a spare bucket to this cluster, or returns false if none can reach it. Earlier buckets may
 // take other ways to make room, but each cluster still has as many as it was sent.
-pub fn Spares.send_one(edit self, cluster: Size) -> Bool {
+fn Spares.send_one(edit self, cluster: Size) -> Bool {
   (start, onward) = @find_way(cluster) else return false
   @waiting[start] -= 1
   var place = start

@@ -42,8 +42,7 @@ fn apportion(amount: Size, needs: [Size]) -> List<Size> {
   claim result.size == needs.size and result.sum() == amount
   claim every id, need in needs { result[id] <= need }
 
-  zeros = List<Size>.filled(needs.size, 0)
-  if amount == 0 { return zeros }
+  if amount == 0 { return List.filled(needs.size, 0) }
 
   part = Fraction(amount).over(Fraction(needs.sum()))
   shares = needs.map(need => part.times(Fraction(need)))
@@ -52,5 +51,5 @@ fn apportion(amount: Size, needs: [Size]) -> List<Size> {
     fraction.compares_as(shares[id], part.top() * need, part.bottom(), need, 1)
   }
 
-  rounding.round_shares(shares, held: zeros, kept: zeros, total: amount, send_spare: _ => true)
+  rounding.round_shares(shares, amount, rounding.by_remainder(shares))
 }

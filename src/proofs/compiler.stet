@@ -103,3 +103,23 @@ proof fn forced_by_name(input: Plan, before: [[u8]], unforced: [Size]) {
 
   claim promises.forced_moves(input, before) == before.size - unforced.sum()
 }
+
+// A cluster is only forced down as far as its limit, and its goal is within that. So a count that's
+// between what's unforced and the goal hasn't gone past the share, or away from it.
+proof fn steps_toward(
+  input: Plan,
+  shares: [Fraction],
+  holdings: [Holding],
+  goal: [Size],
+  counts: [Size],
+) {
+  require input.clusters.size == shares.size == holdings.size == goal.size == counts.size
+  require every id, cluster in input.clusters {
+    unforced = cluster.unforced(holdings[id].held, input.buckets)
+    shares[id].is_near(goal[id])
+      and goal[id] <= cluster.goal_limit(input.buckets)
+      and min(unforced, goal[id]) <= counts[id] <= max(unforced, goal[id])
+  }
+
+  claim every id, share in shares { promises.approaches(share, holdings[id].held, counts[id]) }
+}
