@@ -174,6 +174,24 @@ pub fn Fraction.over(self, other: Fraction) -> Fraction {
   @times(Fraction { numerator: other.denominator, denominator: other.numerator })
 }
 
+// Takes this as a percentage, and returns exactly that part of `whole`.
+pub fn Fraction.percent_of(self, whole: Size) -> Fraction {
+  claim every count: Size {
+    (100 * count * @bottom() <= @top() * whole) == (count * result.bottom() <= result.top())
+  }
+
+  hundredths = @times(Fraction(whole))
+  exact = hundredths.over(Fraction(100))
+  prove every count: Size {
+    (100 * count * @bottom() <= @top() * whole) == (count * exact.bottom() <= exact.top())
+  } by {
+    compares_as(hundredths, @top() * whole, @bottom(), 100 * count, 1)
+    compares_as(exact, hundredths.top(), hundredths.bottom() * 100, count, 1)
+  }
+
+  exact
+}
+
 // Rounds down. This is for amounts of buckets, which are no larger than the table.
 pub fn Fraction.floor(self) -> Size {
   claim result * @bottom() <= @top() < (result + 1) * @bottom()

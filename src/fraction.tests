@@ -10,6 +10,7 @@ test "arithmetic agrees with whole numbers" (a: u16, b: Positive, c: u16, d: Pos
   expect x.plus(y) == ratio(a * d + c * b, b * d)
   expect x.plus(y).minus(y) == x
   expect x.times(y) == ratio(Int(a) * c, b * d)
+  expect x.percent_of(d) == ratio(a * d, b * 100)
   expect x.is_below(y) == (a * d < c * b)
   expect x.floor() == a / b
   expect x.ceiling() == Int(a).ceil_div(b)

@@ -148,17 +148,7 @@ pub fn Cap.in_buckets(self, total: BucketCount) -> Size {
   claim every count: Size { @allows(count, total) == (count <= result) }
 
   match self {
-    :percent(percent) => {
-      hundredths = percent.times(Fraction(total))
-      exact = hundredths.over(Fraction(100))
-      most = exact.floor()
-      prove every count: Size { @allows(count, total) == (count <= most) } by {
-        fraction.compares_as(hundredths, percent.top() * total, percent.bottom(), 100 * count, 1)
-        fraction.compares_as(exact, hundredths.top(), hundredths.bottom() * 100, count, 1)
-      }
-
-      most
-    }
+    :percent(percent) => percent.percent_of(total).floor()
     :buckets(count) => count
   }
 }

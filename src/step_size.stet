@@ -45,15 +45,5 @@ fn StepSize.exact_buckets(self, total: BucketCount) -> Fraction {
     @allows(count, total) == (count * result.bottom() <= result.top())
   }
 
-  if not @is_percent { return @amount }
-  hundredths = @amount.times(Fraction(total))
-  exact = hundredths.over(Fraction(100))
-  prove every count: Size {
-    @allows(count, total) == (count * exact.bottom() <= exact.top())
-  } by {
-    fraction.compares_as(hundredths, @amount.top() * total, @amount.bottom(), 100 * count, 1)
-    fraction.compares_as(exact, hundredths.top(), hundredths.bottom() * 100, count, 1)
-  }
-
-  exact
+  if @is_percent { @amount.percent_of(total) } else { @amount }
 }
