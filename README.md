@@ -1,19 +1,20 @@
 # splits
 
-Compiles nested traffic splits, caps and fallbacks into a fixed table of buckets, each naming one cluster. It computes exact shares, rounds them to buckets, moves as few buckets as it can from the previous table, and explains each cluster's share.
+`splits` is a command for traffic engineers, who decide which cluster of servers each visitor goes to. You describe that in a *plan* of nested rules, which can split traffic by weight among regions, send a sliver to a trial, and spill over when a cluster is full or drained.
 
-Build it with `stet build`, which writes tmp/main. Put that on your PATH as `splits`.
+A load balancer can't follow such rules. It only understands a *table*, which is a fixed row of numbered *buckets* that each name one cluster. It hashes each visitor to a bucket, and sends them to the cluster that the bucket names. So a bucket is an equal part of all the visitors, and they all move when it changes owner.
 
-    splits PLAN TABLE              # replaces TABLE, or creates it
-    splits PLAN TABLE --dry-run    # prints the same report, and writes nothing
-    splits PLAN TABLE --step 50    # moves only 50 buckets, unless more are forced
+`splits` turns a plan into that table. It computes each cluster's exact share, rounds the shares to whole buckets, and moves as few buckets as it can from the previous table. It also prints a report that explains each share.
 
-TABLE has a line such as `17 us-east` for each bucket, in order from 0. It's replaced in one step, and runs on the same table [take turns](#runs-that-overlap).
+## A first run
+Run these commands from the top of this project. They build the program, put it on your PATH, and go to a scratch folder with a copy of the example plan.
 
-TABLE's folder has to exist, even for a dry run. A dry run doesn't check permissions or free space.
+    stet build -o tmp/splits
+    export PATH="$PWD/tmp:$PATH"
+    cp examples/world.plan tmp/
+    cd tmp
 
-## An example
-This is examples/world.plan:
+This is the plan:
 
     buckets 1000
 
@@ -32,14 +33,20 @@ This is examples/world.plan:
       39.5% eu-west
       sliver 0.5% trial
 
-Make a first table, and then drain us-east by editing the plan:
+It sends 60% of the visitors to the Americas, where us-east gets two for each one that us-west gets, and overflow takes whatever they can't. Another 39.5% go to eu-west, and 0.5% to a trial. A cap is the most that a cluster may get.
 
-    cp examples/world.plan world.plan
+Make a first table:
+
     splits world.plan world.table
+
+world.table now has a line for each bucket, in order from `0 us-east` to `999 trial`. That's the file for your load balancer.
+
+To take us-east out of service, mark it as drained in the plan, and run the same command again:
+
     sed -i 's/cap 45%/drained/' world.plan
     splits world.plan world.table
 
-The second report has a paragraph like us-west's for each cluster:
+Only the 400 buckets that us-east had are moved. The report begins with a summary, has a paragraph like us-west's for each cluster, and ends with the moves:
 
     cluster   share  buckets  before  change
     us-east      0%        0     400    -400  drained
@@ -62,8 +69,50 @@ The second report has a paragraph like us-west's for each cluster:
 
 A `~` marks a number that's rounded for display. A cap is always given exactly. A cluster whose share is above 0, but whose goal is no bucket, has the note `rounded to none`, which doesn't change the exit code.
 
+## Plans
+A plan has its `buckets`, `cluster` and `keep` lines, and then one rule. A rule's branches are indented below it with spaces. `#` begins a comment. Names have ASCII letters, digits and `- _ . :`.
+
+| Line | Meaning |
+|-|-|
+| `buckets N` | This sets the size of the table, from 1 to 16777216. |
+| `cluster NAME` | This declares a destination. It may be followed by `cap 30%` or `cap 300 buckets`, and by `drained` or `leaving`, either of which gives it no share. They only differ [in a step](#moving-in-steps). A cap covers all the rules that lead to the cluster. A percentage is of the whole table, rounded down to whole buckets. Only a cap in buckets may be larger than the table, so `cap 101%` is a mistake. |
+| `keep N` or `keep N-M` | This [keeps a bucket where it is](#keeping-buckets-where-they-are), or a range with both ends included. The buckets have to be in the table, and a range can't run backwards. Lines may repeat or overlap. A cluster may still be called `keep`. |
+| `NAME` | This rule sends traffic to that cluster. |
+| `split [LABEL]` | This rule divides traffic among its branches. Each begins with a percentage, and they add up to 100%, or else each begins with a plain weight. A branch of 0 is switched off. |
+| `fallback [LABEL]` | This rule sends traffic to the first of its branches that can take it. |
+| `sliver 1% …` | This is a split's branch that never gets more than its own part of what the split carries, apart from rounding up to a whole bucket. Use it for a trial, since an ordinary branch grows when its neighbors fail. A sliver is a part of its own split, so it still grows when that split takes spill. Put a cap on a trial that must never grow. |
+
+A plan that's cut short may still be a plan. A split with plain weights is valid without its last branches, and the others then get their traffic. So check a copied or generated plan with `--dry-run`.
+
+A label names a rule in the report, and sends no traffic. So it may only be a cluster's name if some line below that rule, at any depth, sends to that cluster. A line counts even if it's switched off or its cluster is drained.
+
+When a branch is full or drained, the split's other branches share its traffic by their weights. When none but slivers can take more, the split is full, and the rule above it sends the rest elsewhere. If the top rule is full before all the traffic is placed, the plan is refused, even if a sliver's cluster still has room. Traffic flows down all of a split's branches at once, so branches that share a cluster fill it in proportion to what they send.
+
+Each exact share is rounded down, and the spare buckets go to the largest remainders. A tie goes to a cluster that would lose a kept bucket without the spare, then to one that already has the extra bucket, and then to the one that's declared first. A cluster is passed over if its spare would leave a split, a fallback or a branch a whole bucket away from its own exact share. So an even split between two regions stays even, however many clusters they have.
+
+## The command
+There are three ways to run it:
+
+    splits PLAN TABLE              # replaces TABLE, or creates it
+    splits PLAN TABLE --dry-run    # prints the same report, and writes nothing
+    splits PLAN TABLE --step 50    # moves only 50 buckets, unless more are forced
+
+TABLE is replaced all at once, so it's never half written, and runs on the same table [take turns](#runs-that-overlap). TABLE's folder has to exist, even for a dry run. A dry run doesn't check permissions or free space.
+
+The exit code says how the run ended.
+
+| Code | Meaning |
+|-|-|
+| 0 | The run succeeded, and nothing is left to move. |
+| 1 | The plan doesn't fit. Nothing was written. |
+| 2 | The arguments, the plan or the previous table are wrong, or a file couldn't be read or written. |
+| 3 | The report couldn't be printed. Unless it was a dry run, the table was saved. |
+| 4 | The step didn't reach the goal, so run it again. Unless it was a dry run, the table was saved. |
+| 5 | A run that started later has saved the table. Nothing was written. |
+| 102 | Memory ran out. The table is the old one or the new one. |
+
 ## Moving in steps
-`--step 50` allows 50 buckets to move. `--step 2.5%` is a part of the whole table, rounded down. A step has to be at least one bucket, and may exceed the table. The run exits with 4 until it reaches its *goal*, which is the counts that it would give without `--step`. So this restores us-east from the example, by 5% a minute:
+A large change can be made a little at a time. `--step 50` allows 50 buckets to move. `--step 2.5%` is a part of the whole table, rounded down. A step has to be at least one bucket, and may exceed the table. The run exits with 4 until it reaches its *goal*, which is the counts that it would give without `--step`. So this restores us-east after [the first run](#a-first-run), by 5% a minute:
 
     sed -i 's/drained/cap 45%/' world.plan
     while
@@ -122,80 +171,56 @@ There are limits:
 - The start of the run that saved a table is kept in the file's attribute `user.splits.started`, as the time since the machine booted. It's lost if another program removes the table or replaces it without its attributes. Very rarely, one from before a restart looks like a later run's. Then just run again.
 - On a disk that has no attributes, the table's modification time is set to that start instead, and the file is replaced even if nothing moves. There the order is only as exact as the disk's times, setting the date can upset it, and another program's edit counts as a later run.
 
-## Plans
-A plan has its `buckets`, `cluster` and `keep` lines, and then one rule. A rule's branches are indented below it with spaces. `#` begins a comment. Names have ASCII letters, digits and `- _ . :`.
-
-| Line | Meaning |
-|-|-|
-| `buckets N` | The size of the table, from 1 to 16777216. |
-| `cluster NAME` | A destination. It may be followed by `cap 30%` or `cap 300 buckets`, and by `drained` or `leaving`, either of which gives it no share. A cap covers all the rules that lead to the cluster. A percentage is of the whole table, rounded down to whole buckets. Only a cap in buckets may be larger than the table, so `cap 101%` is a mistake. |
-| `keep N` or `keep N-M` | Keeps a bucket, or a range with both ends included, where it is. The buckets have to be in the table, and a range can't run backwards. Lines may repeat or overlap. A cluster may still be called `keep`. |
-| `NAME` | Sends traffic to that cluster. |
-| `split [LABEL]` | Divides traffic among its branches. Each begins with a percentage, and they add up to 100%, or else each begins with a plain weight. A branch of 0 is switched off. |
-| `fallback [LABEL]` | Sends traffic to the first of its branches that can take it. |
-| `sliver 1% …` | A split's branch that never gets more than its own part of what the split carries, apart from rounding up to a whole bucket. Use it for a trial, since an ordinary branch grows when its neighbors fail. A sliver is a part of its own split, so it still grows when that split takes spill. Put a cap on a trial that must never grow. |
-
-A plan that's cut short may still be a plan. A split with plain weights is valid without its last branches, and the others then get their traffic. So check a copied or generated plan with `--dry-run`.
-
-A label names a rule in the report, and sends no traffic. So it may only be a cluster's name if some line below that rule, at any depth, sends to that cluster. A line counts even if it's switched off or its cluster is drained.
-
-When a branch is full or drained, the split's other branches share its traffic by their weights. When none but slivers can take more, the split is full, and the rule above it sends the rest elsewhere. If the top rule is full before all the traffic is placed, the plan is refused, even if a sliver's cluster still has room. Traffic flows down all of a split's branches at once, so branches that share a cluster fill it in proportion to what they send.
-
-Each exact share is rounded down, and the spare buckets go to the largest remainders. A tie goes to a cluster that would lose a kept bucket without the spare, then to one that already has the extra bucket, and then to the one that's declared first. A cluster is passed over if its spare would leave a split, a fallback or a branch a whole bucket away from its own exact share. So an even split between two regions stays even, however many clusters they have.
-
-## Exit codes
-| Code | Meaning |
-|-|-|
-| 0 | Done. |
-| 1 | The plan doesn't fit. Nothing was written. |
-| 2 | The arguments, the plan or the previous table are wrong, or a file couldn't be read or written. |
-| 3 | The report couldn't be printed. Unless it was a dry run, the table was saved. |
-| 4 | The step didn't reach the goal, so run it again. Unless it was a dry run, the table was saved. |
-| 5 | A run that started later has saved the table. Nothing was written. |
-| 102 | Memory ran out. The table is the old one or the new one. |
-
 ## What's proved, and what isn't
-The proofs start from the plan and the step as they were parsed, and from the bytes of the previous table. They end at the bytes that are written. src/promises.stet states the rules for tables, and src/plan.stet the one for labels.
+A proved rule holds for every input, while a tested one has only been tried on some. The proofs start from the plan and the step as they were parsed, and from the bytes of the previous table. They end at the bytes that are written. src/promises.stet states the rules for tables, and src/plan.stet the one for labels.
 
-**Proved,** of the text of every table that's saved:
+### Proved
+These hold of the text of every table that's saved:
 - Every bucket has exactly one destination, which is the name of a cluster of the plan.
 - The table has at most 16777216 buckets.
-- A drained cluster gets no bucket, and no cluster exceeds its cap. A percentage is compared exactly, with no rounding. So a plan whose caps and drains leave too little room is never saved. Refusing one whose rules can't reach the room, as when only a sliver is left, is only tested.
+- A drained cluster gets no bucket, and no cluster exceeds its cap. A percentage is compared exactly, with no rounding. So a plan whose caps and drains leave too little room is never saved.
 - Only as many buckets change owner as the new counts require.
-- After a run that exits with 0, each cluster's count is less than one bucket from the share that the program computed, and a leaving cluster has no bucket. Computing the shares is only tested.
-- After any step, each cluster's count is less than one bucket from its share, or lies between what it was and its share. A leaving cluster never grows.
+- After a run that exits with 0, each cluster's count is less than one bucket from the share that the program computed, and a leaving cluster has no bucket.
+- After any step, each cluster's count is less than one bucket from that share, or lies between what it was and that share. A leaving cluster never grows.
 - With `--step`, no more buckets change owner than the step or the forced moves, whichever is more.
 - A kept bucket moves only if its cluster shrinks and has given up every bucket that isn't kept. That holds in a whole run and in a step.
 - The table reads back as the same owners, and only replaces a file that's a table of the same size.
 
-**Proved,** of the command:
+These hold of the command:
 - It writes no bytes to a file but those of such a table, apart from the attribute that records the run's start, and replaces nothing unless it has built one. So a refusal, or a mistake in the plan or the previous table, leaves the table alone.
-- A dry run writes no file. Any other run of a plan that exits with 0 or 4 has saved its table, or has left the file in place as right already. Telling that it's right already is only tested.
-- A run that finds a later run's start recorded on the table writes nothing. Recording the starts and comparing them is only tested.
-- Saving a first table, or one without `--step`, never exits with 4. That a step exits with 4 until it reaches its goal, and then with 0, is only tested.
+- A dry run writes no file. Any other run of a plan that exits with 0 or 4 has saved its table, or has judged the file to be right already and left it in place.
+- A run that finds a later run's start recorded on the table writes nothing.
+- Saving a first table, or one without `--step`, never exits with 4.
 
-**Proved,** of every plan that's accepted: a rule whose label is a cluster's name has a line below it that sends to that cluster.
+These hold of plans and their numbers:
+- In every plan that's accepted, a rule whose label is a cluster's name has a line below it that sends to that cluster.
+- The arithmetic of fractions is exact, as is rounding one up or down.
+- A percentage cap is converted to the most whole buckets that fit in it.
 
-It's also proved that the arithmetic of fractions is exact, as is rounding one up or down, and that a percentage cap is converted to the most whole buckets that fit in it.
-
-**Checked on every run,** before anything is written. The proofs rely on these checks, and a run that failed one would stop with a panic:
+### Checked on every run
+The proofs rely on two checks, which are made before anything is written. A run that failed one would stop with a panic.
 - The counts add up to the size of the table, and a step's parts to the buckets that it moves.
-- Canceling a common factor keeps a fraction's value.
+- Canceling a common factor doesn't change a fraction's value.
 
-**Only tested:**
-- The exact shares, and which plans fit. They're compared with a model that sends traffic drop by drop, on random plans that use the whole language, and whose clusters join, leave and change places between runs.
-- That a plan's caps, drains, leaving clusters, `keep` lines, labels and rules are parsed as they were written, and so is `--step`.
-- That a good label or size isn't refused, and what the message about a mistake says.
-- That a sliver doesn't grow within its split, and that rounding keeps a whole region or sliver less than a bucket from its share.
-- That a step moves as many buckets as it may, and divides them in proportion. Its counts are compared with a model's, on random plans that change between steps.
-- That repeating one plan and step reaches the first run's goal in the steps announced, and moves no bucket twice.
-- That `keep` lines decide a tie so that the fewest kept buckets move, which is compared with every rounding that the shares allow. That they change no other count, and no first table.
-- Who gets the spare buckets, and that a cluster gives up its highest buckets. The moves are compared with a model's.
-- The report, whose counts and moves, and the kept buckets that it says moved, are compared with the saved tables. Its `rounded to none` notes are compared with the model's shares.
-- That a dry run fails as the real run does when the table's folder is missing.
-- That a run doesn't panic or loop forever.
-- That a run builds on what the file holds and saves all of the new text, and that a crash or a failing disk leaves the old table or the new one.
-- That runs take turns, that none saves over the table of one that started later, and that a killed one holds up no other. A run is held up or killed at each of its file operations, and up to four are run at once in varied orders.
+### Only tested
+Nothing in this section is proved. These are tested of plans and shares:
+- A plan's caps, drains, leaving clusters, `keep` lines, labels and rules are parsed as they were written, and so is `--step`.
+- A good label or size isn't refused, and the message about a mistake says what's wrong.
+- The exact shares are computed correctly, and just the plans that don't fit are refused. That includes a plan whose rules can't reach the room that's left, as when only a sliver has any. Both are compared with a model that sends traffic drop by drop, on random plans that use the whole language, and whose clusters join, leave and change places between runs.
+- A sliver doesn't grow within its split, and rounding leaves a whole region or sliver less than a bucket from its share.
+
+These are tested of the moves and the report:
+- The spare buckets go to the right clusters, and a cluster gives up its highest buckets. The moves are compared with a model's.
+- A step moves as many buckets as it may, and divides them in proportion. Its counts are compared with a model's, on random plans that change between steps.
+- Repeating one plan and step reaches the first run's goal in the steps announced, and moves no bucket twice. A step exits with 4 until it reaches its goal, and then with 0.
+- `keep` lines decide a tie so that the fewest kept buckets move, which is compared with every rounding that the shares allow. They change no other count, and no first table.
+- The report's counts and moves, and the kept buckets that it says moved, match the saved tables. Its `rounded to none` notes match the model's shares.
+
+These are tested of the command:
+- A run doesn't panic or loop forever.
+- A dry run fails as the real run does when the table's folder is missing.
+- A run builds on what the file holds and saves all of the new text, and only leaves the file in place if it really is right already. A crash or a failing disk leaves the old table or the new one.
+- The runs' starts are recorded and compared correctly. Runs take turns, none saves over the table of one that started later, and a killed one holds up no other. A run is held up or killed at each of its file operations, and up to four are run at once in varied orders.
 
 ## Speed
 There's no limit on clusters or rules. The time depends on how many clusters fill, and on how many splits share them. Other runs on the table wait meanwhile.
