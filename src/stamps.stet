@@ -3,7 +3,8 @@
 // A stamp has one of two forms, and only this module knows which:
 // - Normally it's an attribute of the file. That has the time since the machine booted, which
 //   doesn't jump when the date is set.
-// - If the file refuses the attribute, it's the modification time, by the wall clock.
+// - If the file refuses the attribute, it's the modification time, by the wall clock. That's only
+//   read back on a disk that has no attributes.
 import file_details
 import io
 import system { Disk, FileTime }
