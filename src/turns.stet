@@ -31,7 +31,7 @@ pub fn update<T: Owned + Copy, E>(
     locate,
     wait_for_turn,
     stamps.begin,
-    Stamp.finish,
+    file_details.set_metadata,
     Stamp.put_in_place,
     io.File.write_at,
     io.File.sync,
