@@ -31,9 +31,7 @@ pub fn round_shares(shares: [Fraction], total: Size, order: [Size]) -> List<Size
 
 // The clusters whose shares aren't whole, with the largest remainder first. In a tie, the plan's
 // order decides.
-pub fn by_remainder(shares: [Fraction]) -> List<Size> {
-  rank(shares, List.filled_by(shares.size, cluster => cluster))
-}
+pub fn by_remainder(shares: [Fraction]) -> List<Size> { rank(shares, (a, b) => a < b) }
 
 // How many buckets a cluster has now, and how many of those are kept.
 pub data Holding { held: Size = 0, kept: Size = 0 }
@@ -52,19 +50,18 @@ pub fn by_remainder_and_holding(shares: [Fraction], holdings: [Holding]) -> List
     (holdings[cluster].kept > floor, holdings[cluster].held > floor)
   })
 
-  var clusters = List<Size>.filled_by(shares.size, cluster => cluster)
-  clusters.sort_with((a, b) => stakes[a] > stakes[b])
-  rank(shares, clusters)
+  rank(shares, (a, b) => stakes[a] > stakes[b])
 }
 
-// Sorts those of `clusters` that have a remainder by it. Ties stay in the order that's given.
-fn rank(shares: [Fraction], clusters: [Size]) -> List<Size> {
+// If neither of two clusters wins their tie, they stay in the plan's order.
+fn rank(shares: [Fraction], wins_tie: fn(Size, Size) -> Bool) -> List<Size> {
   remainders = shares.map(share => share.minus(Fraction(share.floor())))
-  var ranked = clusters.filter(cluster => not remainders[cluster].is_zero())
-  ranked.sort_with((a, b) => {
-    // Testing for a tie is much quicker than comparing two long fractions.
-    remainders[a] != remainders[b] and remainders[b].is_below(remainders[a])
+  var clusters = List<Size>.filled_by(shares.size, cluster => cluster)
+  clusters.retain(cluster => not remainders[cluster].is_zero())
+  clusters.sort_with((a, b) => {
+    if remainders[a] == remainders[b] { return wins_tie(a, b) }
+    remainders[b].is_below(remainders[a])
   })
 
-  ranked
+  clusters
 }
